@@ -1,0 +1,33 @@
+# Notes
+
+## Open questions about the spec
+1. **Does a defect below the lowest priority hold off a reset?** Here it does, since the spec says
+   "every defect". IEEE 802.1Q ignores such a defect. It matters: while a minor defect stays raised,
+   the point doesn't reset, so a serious defect that clears and comes back isn't alarmed again.
+2. **Does a second, higher alarm wait for the alarm time too?** Here it does, and each defect has its
+   own timer, since the spec says "a defect has lasted the whole alarm time". IEEE 802.1Q sends the
+   higher alarm at once, and lets different defects add up to the alarm time between them.
+3. **What happens after the last line of the logs?** Here the defects are taken to stay as they are
+   up to the present, so a link that went down and never came back does alarm. For logs that were cut
+   off at a known time, `--until` ends the replay there.
+4. **Which defects are there, and what are their priorities?** The spec names three "and so on". This
+   uses the five of IEEE 802.1Q, in its order, and its default alarm and reset times.
+
+## Rules that must always hold
+Each maintenance point is judged by itself.
+1. Nobody gets an alarm for a defect that didn't last the whole alarm time, or that's below the lowest
+   priority.
+2. Between two resets, each alarm has a higher priority than all those before it.
+3. Nobody is told that a link is clean until every defect has stayed clear for the whole reset time.
+4. A reset is mailed only after its alarm was, and only once.
+5. No alarm or reset that's due is left out, and a run that couldn't mail one says so.
+6. A damaged log mails nothing.
+
+## Other rules
+- A timer that runs out at the very time of a line runs out first. So a defect that lasts exactly the
+  alarm time alarms, and a link that's clear for exactly the reset time resets.
+- Defects that reach the alarm time at the same moment send one alarm, for the highest. With an alarm
+  time of 0, each line alarms as it's read.
+- Raising a defect that's already raised, or clearing one that's already clear, changes nothing.
+- Clearing a defect and raising it again starts its timer again, even if both lines have one time.
+- Every point starts a run clear, with no alarm. Nothing is kept from one run to the next.
