@@ -1,0 +1,26 @@
+// The terms of connectivity fault management that the parser, the state machine and the mailer
+// share.
+pub module
+
+// A higher number is more serious.
+pub type Priority = Int where 1 <= it <= 5
+
+// The defects and priorities of IEEE 802.1Q. `label` is the defect's name in logs and in mail.
+pub table Defect   | priority: Priority | label: Str         | meaning: Str {
+  remote_defect    | 1                  | "remote-defect"    | "the far end reports a defect"
+  mac_status       | 2                  | "mac-status"       | "a port or an interface at the far end is down"
+  lost_checks      | 3                  | "lost-checks"      | "continuity checks aren't arriving"
+  errored_checks   | 4                  | "errored-checks"   | "invalid continuity checks are arriving"
+  cross_connection | 5                  | "cross-connection" | "continuity checks are arriving from another service"
+}
+
+pub type Action = raised | cleared
+
+// Something that happened at one maintenance point.
+pub data Change { time: Moment, defect: Defect, action: Action }
+
+pub type NoticeKind = alarm(Defect) | reset
+
+// An alarm or a reset. `since` is when its timer started: when the defect was raised, or when the
+// last defect cleared.
+pub data Notice { point: Text, kind: NoticeKind, time: Moment, since: Moment }
