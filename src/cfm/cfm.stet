@@ -19,6 +19,9 @@ pub type Action = raised | cleared
 // Something that happened at one maintenance point.
 pub data Change { time: Moment, defect: Defect, action: Action }
 
+// One line of a log.
+pub data Entry { point: Text, change: Change }
+
 pub type NoticeKind = alarm(Defect) | reset
 
 // An alarm or a reset. `since` is when its timer started: when the defect was raised, or when the
