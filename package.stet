@@ -5,4 +5,5 @@ limits src/main.stet
   may read args
 
 folder src/cfm restricted
+folder src/parsing restricted
 folder src/machine restricted

@@ -1,0 +1,43 @@
+const lost = Entry {
+  point: "mep-1",
+  change: Change { time: Moment.from_ms(90_500), defect: :lost_checks, action: :raised },
+}
+
+test "reads a line, whatever its spacing and time zone" {
+  expect parse_line("1970-01-01T00:01:30.5Z mep-1 lost-checks raised") == lost
+  expect parse_line(" 1970-01-01T01:01:30.500+01:00\tmep-1   lost-checks raised \r") == lost
+}
+
+test "skips blank lines and comments" {
+  expect parse_line(each("", " \t", "# a comment", "  #1970-01-01T00:00:00Z a")) is none
+  expect parse_line(['#', 0xff]) is none
+}
+
+test "says what's wrong with a line" {
+  expect parse_line([0xff]) fails :not_utf8
+  expect parse_line("2027-01-05T08:00:00Z a lost-checks") fails :field_count
+  expect parse_line("2027-01-05T08:00:00Z a lost-checks raised again") fails :field_count
+  expect parse_line("2027-01-05T08:00:00 a lost-checks raised") fails :bad_time
+  expect parse_line("2027-02-30T08:00:00Z a lost-checks raised") fails :bad_time
+  expect parse_line("2027-01-05T08:00:00Z a\u{1b}[2J lost-checks raised") fails :bad_point
+  expect parse_line("2027-01-05T08:00:00Z a\u{202e}b lost-checks raised") fails :bad_point
+  expect parse_line("2027-01-05T08:00:00Z a lost raised") fails :unknown_defect
+  expect parse_line("2027-01-05T08:00:00Z a lost-checks rais") fails :unknown_action
+}
+
+test "an entry that's written out reads back the same" (ms: u32, defect: Defect, action: Action) {
+  entry = Entry { point: "tromsø/7", change: Change { time: Moment.from_ms(ms), defect, action } }
+  expect parse_line("{entry.change.time} {entry.point} {defect.label} {action.name}") == entry
+}
+
+test "a line that's cut short is refused" {
+  line = "2027-01-05T08:00:00Z mep-1 lost-checks cleared"
+  expect parse_line(line.bytes[..each(1..line.size)]) fails _
+}
+
+test "a damaged byte never puts a space or a control character in a name" (position: u8, byte: u8) {
+  var line = copy "2027-01-05T08:00:00Z mep-1 lost-checks cleared".bytes
+  line[Int(position) % line.size] = byte
+  parsed = parse_line(line) catch _ { return }
+  if parsed is some(entry) { expect entry.point.bytes.all(each => '!' <= each <= '~') }
+}
