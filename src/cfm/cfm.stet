@@ -27,3 +27,10 @@ pub type NoticeKind = alarm(Defect) | reset
 // An alarm or a reset. `since` is when its timer started: when the defect was raised, or when the
 // last defect cleared.
 pub data Notice { point: Text, kind: NoticeKind, time: Moment, since: Moment }
+
+pub fn Notice.summary(self) -> Text {
+  match @kind {
+    :alarm(defect) => "ALARM {@point}: {defect.label} (priority {defect.priority})"
+    :reset => "RESET {@point}: all defects clear"
+  }
+}

@@ -3,7 +3,7 @@ pub module
 
 import cfm { Change, Defect, Notice, Priority }
 
-pub type Timer = Duration where it >= 0s, "can't be negative"
+pub type Timer = Duration where it >= 0s
 
 pub data Rules { alarm_time: Timer, reset_time: Timer, lowest_priority: Priority }
 
