@@ -7,3 +7,4 @@ limits src/main.stet
 folder src/cfm restricted
 folder src/parsing restricted
 folder src/machine restricted
+folder src/mailing trusted

@@ -1,0 +1,28 @@
+// Mails notices in order, and stops at the first that doesn't get through. Going on could tell the
+// list of a reset whose alarm it never got.
+pub module
+
+import cfm { Notice }
+
+// Where notices are mailed. `unconfirmed` means that the mail may or may not have been taken. The
+// provider sets its own time limits.
+pub port Outbox {
+  send(notice: Notice) within forever -> accepted | not_sent(why: Text) | unconfirmed(why: Text)
+}
+
+// The first `sent` notices were accepted, and the next one failed.
+pub data Stopped { sent: Size, why: Text, may_have_arrived: Bool }
+
+// Calls `on_sent` with each notice once its mail has been accepted.
+pub fn send_all(notices: [Notice], on_sent: fn(Notice)) {
+  for sent, notice in notices {
+    match Outbox.send(notice) {
+      :accepted => on_sent(notice)
+      :not_sent(why) => fail Stopped { sent, why, may_have_arrived: false }
+      :unconfirmed(why) => fail Stopped { sent, why, may_have_arrived: true }
+      :timed_out | :canceled | :malformed => {
+        fail Stopped { sent, why: "sending was interrupted", may_have_arrived: true }
+      }
+    }
+  }
+}
