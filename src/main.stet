@@ -1,29 +1,43 @@
-// The command: it reads the logs, replays them, and prints each alarm and reset.
+// The command: it reads the logs, replays them, and mails each alarm and reset.
 import cfm { Entry, Notice, Priority }
 import cli
 import io
 import machine
+import mailing { Outbox }
 import parsing
+import smtp
 import system
 import machine/generator { Rules, Timer }
+import mailing/relay { RelayOutbox }
 
-// Replays continuity-check logs, and prints each fault alarm and reset.
+// Replays continuity-check logs, and mails each fault alarm and reset through the relay whose
+// HOST:PORT is in the environment variable SMTP.
 data Options {
-  logs: Logs,                     // the logs to replay together, or - for standard input
-  alarm_time: Timer = 2.5s,       // how long a defect has to last before it alarms
-  reset_time: Timer = 10s,        // how long every defect has to stay clear before a reset
+  logs: Logs,  // the logs to replay together, or - for standard input
+  to: Text?,  // the operations list
+  from: Text?,  // the sender
+  dry_run: Bool,  // print the alarms and resets, and mail nothing
+  alarm_time: Timer = 2.5s,  // how long a defect has to last before it alarms
+  reset_time: Timer = 10s,  // how long every defect has to stay clear before a reset
   lowest_priority: Priority = 1,  // defects below this priority never alarm
-  until: Moment?,                 // end the replay at this time, and not at the present
+  until: Moment?,  // end the replay at this time, and not at the present
+  login: Bool,  // sign in to the relay with SMTP_LOGIN, which holds USER:PASSWORD@HOST
+  no_tls: Bool,  // don't use TLS, for a relay on this machine
 }
 
 type Logs = List<cli.FileOrDash> where it.size > 0
 
 Options is cli.Cli {
-  logs as "LOG", lowest_priority as "--lowest-priority N", until as "--until TIME"
+  logs as "LOG",
+  to as "--to ADDRESS",
+  from as "--from ADDRESS",
+  dry_run as "-n --dry-run",
+  lowest_priority as "--lowest-priority N",
+  until as "--until TIME"
 }
 
 // The ways that a run can fail. Each one holds the message for the user.
-type Failure = damaged_log(Text) | unreadable_log(Text)
+type Failure = damaged_log(Text) | unreadable_log(Text) | bad_setting(Text) | mail_failed(Text)
 
 fn read_log(log: cli.FileOrDash, edit entries: List<Entry>) {
   var line_number = 0
@@ -62,8 +76,36 @@ fn replay_logs(options: Options) -> List<Notice> {
 
 fn print_notice(notice: Notice) { Console.print("{notice.time} {notice.summary()}") }
 
+fn required_address(option: Str, given: Text?) -> smtp.Address {
+  text = given else fail Failure.bad_setting("{option} is required, except with --dry-run")
+  smtp.Address.parse(text) else fail Failure.bad_setting("{option} has to be one e-mail address")
+}
+
+fn open_outbox(options: Options) -> RelayOutbox {
+  to = required_address("--to", options.to)
+  from = required_address("--from", options.from)
+  RelayOutbox.new(from, to, uses_tls: not options.no_tls, signs_in: options.login) catch e {
+    fail Failure.bad_setting(e.message)
+  }
+}
+
+fn mail_notices(notices: [Notice]) {
+  mailing.send_all(notices, print_notice) catch stopped {
+    outcome = if stopped.may_have_arrived { "may not have been sent" } else { "wasn't sent" }
+    fail Failure.mail_failed("mail {stopped.sent + 1} of {notices.size} {outcome}: {stopped.why}")
+  }
+}
+
 fn run(options: Options) {
-  for notice in replay_logs(options) { print_notice(notice) }
+  if options.dry_run {
+    for notice in replay_logs(options) { print_notice(notice) }
+    return
+  }
+
+  var outbox = open_outbox(options)
+  notices = replay_logs(options)
+  with Outbox = edit outbox { mail_notices(notices) }
+  outbox.close()
 }
 
 fn report_error(exit_code: u8, message: Str) -> u8 {
@@ -75,7 +117,8 @@ fn main() -> u8 {
   run(options) catch failure {
     return match failure {
       :damaged_log(message) => report_error(1, message)
-      :unreadable_log(message) => report_error(2, message)
+      :unreadable_log(message) | :bad_setting(message) => report_error(2, message)
+      :mail_failed(message) => report_error(3, message)
     }
   }
 

@@ -1,5 +1,7 @@
 // These tests run the real main on a simulated machine.
-import server/scenarios { CommandResult, run_command, write_file }
+import server/scenarios {
+  CommandResult, Checkpoint, mail_relay_address, run_command, set_peer, write_file,
+}
 
 const day_log = """
   # A fault that gets worse and is then repaired, and a blip on another link.
@@ -16,7 +18,8 @@ const second_alarm = "2020-01-05T08:01:02.500Z ALARM east: cross-connection (pri
 const the_reset = "2020-01-05T08:05:14.000Z RESET east: all defects clear\n"
 
 fn with_tool(scene: fn()) {
-  scenarios.run(main, autostart: false, files: [("day.log", day_log)], scene)
+  settings: [Str] = ["SMTP={mail_relay_address("smtp")}"]
+  scenarios.run(main, autostart: false, settings: settings, files: [("day.log", day_log)], scene)
 }
 
 fn printed(lines: [Str]) -> CommandResult { CommandResult { stdout: lines.join("") } }
@@ -26,7 +29,7 @@ fn failed(exit_code: Int, message: Str) -> CommandResult {
 }
 
 fn preview(arguments: Str, input: Str = "") -> CommandResult {
-  run_command(arguments, input: input)
+  run_command("--dry-run {arguments}", input: input)
 }
 
 test "replays a file or standard input" with scenarios {
@@ -94,5 +97,72 @@ test "a wrong command line is refused" with scenarios {
       )
     )
     expect result.exit_code == 2 and result.stdout == ""
+  })
+}
+
+fn send(arguments: Str) -> CommandResult {
+  run_command("--from cfm@example.net --to ops@example.net {arguments}")
+}
+
+// The subject of each mail that has reached the relay for the operations list.
+fn mailed_subjects() -> List<Text> {
+  Checkpoint {}.outgoing_calls("MAIL ops@example.net").map(call => call.header("subject"))
+}
+
+const day_subjects: List<Text> = [
+  "ALARM east: lost-checks (priority 3)",
+  "ALARM east: cross-connection (priority 5)",
+  "RESET east: all defects clear",
+]
+
+test "mails each alarm and reset to the list, and prints it" with scenarios {
+  with_tool(() => {
+    expect send("day.log") == printed([first_alarm, second_alarm, the_reset])
+    expect mailed_subjects() == day_subjects
+  })
+}
+
+test "a dry run, a damaged log and a missing log mail nothing" with scenarios {
+  with_tool(() => {
+    write_file("bad.log", day_log + "\n2020-01-05T09:00")
+    expect send("day.log --dry-run").exit_code == 0
+    expect send("bad.log").exit_code == 1
+    expect send("day.log gone.log").exit_code == 2
+    expect mailed_subjects() == []
+  })
+}
+
+test "a relay that's down is reported" with scenarios {
+  with_tool(() => {
+    set_peer("smtp", :down)
+    expect send("day.log")
+      == failed(3, "mail 1 of 3 wasn't sent: couldn't connect to the relay: connection refused")
+  })
+}
+
+test "whatever fails, mail arrives in order, and a run that loses any says so" with scenarios {
+  with_tool(() => {
+    result = simulate(() => send("day.log"))
+    mailed = mailed_subjects()
+    expect mailed == day_subjects.first_items(mailed.size)
+    expect result.stdout.lines().size <= mailed.size
+    if result.exit_code == 0 { expect mailed == day_subjects }
+  })
+}
+
+test "mailing needs both addresses and a relay" with scenarios {
+  scenarios.run(main, autostart: false, () => {
+    expect run_command("- --from a@b.net") == failed(2, "--to is required, except with --dry-run")
+    expect run_command("- --to a@b.net") == failed(2, "--from is required, except with --dry-run")
+    expect run_command("- --from a@b.net --to a@b.net,c@d.net")
+      == failed(2, "--to has to be one e-mail address")
+    expect send("-") == failed(2, "set SMTP to the mail relay's HOST:PORT")
+  })
+}
+
+test "mail doesn't leave this machine without TLS" with scenarios {
+  scenarios.run(main, autostart: false, settings: ["SMTP=relay.example.net:25"], () => {
+    expect send("- --no-tls")
+      == failed(2, "with --no-tls, set SMTP to the HOST:PORT of a relay on this machine")
   })
 }

@@ -26,14 +26,14 @@ cat > expected <<'END'
 2020-01-05T08:00:02.500Z ALARM east: lost-checks (priority 3)
 2020-01-05T08:05:10.000Z RESET east: all defects clear
 END
-expect_exit 0 "$PROGRAM" day.log
+expect_exit 0 "$PROGRAM" --dry-run day.log
 diff expected out
 
 echo 'not a log' > bad.log
-expect_exit 1 "$PROGRAM" bad.log
+expect_exit 1 "$PROGRAM" --dry-run bad.log
 expect_text err 'bad.log:1: expected four fields'
 
-expect_exit 2 "$PROGRAM" missing
+expect_exit 2 "$PROGRAM" --dry-run missing
 expect_text err 'no such file or folder'
 
 expect_exit 0 "$PROGRAM" --help
