@@ -21,6 +21,7 @@ data Options {
   reset_time: Timer = 10s,  // how long every defect has to stay clear before a reset
   lowest_priority: Priority = 1,  // defects below this priority never alarm
   until: Moment?,  // end the replay at this time, and not at the present
+  skip: Size = 0,  // leave out the first N mails, which an earlier run sent
   login: Bool,  // sign in to the relay with SMTP_LOGIN, which holds USER:PASSWORD@HOST
   no_tls: Bool,  // don't use TLS, for a relay on this machine
 }
@@ -33,6 +34,7 @@ Options is cli.Cli {
   from as "--from ADDRESS",
   dry_run as "-n --dry-run",
   lowest_priority as "--lowest-priority N",
+  skip as "--skip N",
   until as "--until TIME"
 }
 
@@ -89,22 +91,35 @@ fn open_outbox(options: Options) -> RelayOutbox {
   }
 }
 
-fn mail_notices(notices: [Notice]) {
-  mailing.send_all(notices, print_notice) catch stopped {
+// Returns the notices that are left after the first `skip`.
+fn unsent(notices: [Notice], skip: Size) -> [Notice] {
+  if skip > notices.size {
+    fail Failure.bad_setting(
+      "--skip is {skip}, but these logs give {notices.size.with_noun("mail", "mails")}"
+    )
+  }
+
+  notices[skip..]
+}
+
+fn mail_notices(notices: [Notice], skip: Size) {
+  mailing.send_all(unsent(notices, skip), print_notice) catch mailing.Stopped(stopped) {
+    sent = skip + stopped.sent
     outcome = if stopped.may_have_arrived { "may not have been sent" } else { "wasn't sent" }
-    fail Failure.mail_failed("mail {stopped.sent + 1} of {notices.size} {outcome}: {stopped.why}")
+    problem = "mail {sent + 1} of {notices.size} {outcome}: {stopped.why}"
+    fail Failure.mail_failed("{problem}. To go on from that mail, run again with --skip {sent}")
   }
 }
 
 fn run(options: Options) {
   if options.dry_run {
-    for notice in replay_logs(options) { print_notice(notice) }
+    for notice in unsent(replay_logs(options), options.skip) { print_notice(notice) }
     return
   }
 
   var outbox = open_outbox(options)
   notices = replay_logs(options)
-  with Outbox = edit outbox { mail_notices(notices) }
+  with Outbox = edit outbox { mail_notices(notices, options.skip) }
   outbox.close()
 }
 

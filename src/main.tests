@@ -1,6 +1,7 @@
 // These tests run the real main on a simulated machine.
 import server/scenarios {
-  CommandResult, Checkpoint, mail_relay_address, run_command, set_peer, write_file,
+  Checkpoint, CommandResult, PeerResponse, becomes_true, start_command, mail_relay_address,
+  run_command, set_peer, write_file,
 }
 
 const day_log = """
@@ -94,6 +95,7 @@ test "a wrong command line is refused" with scenarios {
         "day.log --alarm-time=-1s",
         "day.log --reset-time=-1s",
         "day.log --until tomorrow",
+        "day.log --skip -1",
       )
     )
     expect result.exit_code == 2 and result.stdout == ""
@@ -132,21 +134,12 @@ test "a dry run, a damaged log and a missing log mail nothing" with scenarios {
   })
 }
 
-test "a relay that's down is reported" with scenarios {
+test "a relay that's down is reported, with the way to go on" with scenarios {
   with_tool(() => {
     set_peer("smtp", :down)
-    expect send("day.log")
-      == failed(3, "mail 1 of 3 wasn't sent: couldn't connect to the relay: connection refused")
-  })
-}
-
-test "whatever fails, mail arrives in order, and a run that loses any says so" with scenarios {
-  with_tool(() => {
-    result = simulate(() => send("day.log"))
-    mailed = mailed_subjects()
-    expect mailed == day_subjects.first_items(mailed.size)
-    expect result.stdout.lines().size <= mailed.size
-    if result.exit_code == 0 { expect mailed == day_subjects }
+    problem = "mail 2 of 3 wasn't sent: couldn't connect to the relay: connection refused"
+    expect send("day.log --skip 1")
+      == failed(3, "{problem}. To go on from that mail, run again with --skip 1")
   })
 }
 
@@ -164,5 +157,40 @@ test "mail doesn't leave this machine without TLS" with scenarios {
   scenarios.run(main, autostart: false, settings: ["SMTP=relay.example.net:25"], () => {
     expect send("- --no-tls")
       == failed(2, "with --no-tls, set SMTP to the HOST:PORT of a relay on this machine")
+  })
+}
+
+test "--skip leaves out the mails that were sent already" with scenarios {
+  with_tool(() => {
+    expect preview("day.log --skip 1") == printed([second_alarm, the_reset])
+    expect send("day.log --skip 3") == printed([])
+    expect send("day.log --skip 4") == failed(2, "--skip is 4, but these logs give 3 mails")
+    expect send("day.log --skip 2") == printed([the_reset])
+    expect mailed_subjects() == day_subjects[2..]
+  })
+}
+
+test "a run stops where the relay fails, and can go on from there" with scenarios {
+  with_tool(() => {
+    sent = each(0..3)
+    set_peer("smtp", :slow(10s), optional: sent == 0)  // This lets us step in between two mails.
+    process = start_command("--from cfm@example.net --to ops@example.net day.log")
+    expect becomes_true(1m, () => mailed_subjects().size == sent)
+    fault: PeerResponse = each(:drop, :stall, :status(451), :status(554))
+    set_peer("smtp", fault)
+
+    // A status refuses the mail at the start. The other faults take it and never confirm it.
+    is_in_doubt = fault is :drop | :stall
+    arrived = day_subjects[..if is_in_doubt { sent + 1 } else { sent }]
+
+    expect process.wait_for_exit(1h) == 3
+    expect process.stdout() == [first_alarm, second_alarm][..sent].join("")
+    expect process.stderr().ends_with("--skip {sent}\n")
+    expect process.stderr().contains("may not have been sent") == is_in_doubt
+    expect mailed_subjects() == arrived
+
+    set_peer("smtp", :ok)
+    expect send("day.log --skip {sent}").exit_code == 0
+    expect mailed_subjects() == arrived + day_subjects[sent..]
   })
 }
