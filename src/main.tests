@@ -1,4 +1,5 @@
 // These tests run the real main on a simulated machine.
+import cfm { Change, Defect }
 import server/scenarios {
   Checkpoint, CommandResult, PeerResponse, becomes_true, start_command, mail_relay_address,
   run_command, set_peer, write_file,
@@ -193,4 +194,49 @@ test "a run stops where the relay fails, and can go on from there" with scenario
     expect send("day.log --skip {sent}").exit_code == 0
     expect mailed_subjects() == arrived + day_subjects[sent..]
   })
+}
+
+// A fault at one of two points. It's short enough, and near enough to others, to meet every timer.
+data Fault { is_east: Bool, defect: Defect, start: Seconds, length: Seconds }
+type Seconds = Int where 0 <= it <= 40
+
+fn entries_for(fault: Fault) -> List<Entry> {
+  point = if fault.is_east { "east" } else { "west" }
+  raised = Change { time: Moment.from_seconds(fault.start), defect: fault.defect, action: :raised }
+  cleared = Change { ..raised, time: raised.time + fault.length * 1s, action: :cleared }
+  [Entry { point, change: raised }, Entry { point, change: cleared }]
+}
+
+// The last mail that the outbox accepted about this point.
+fn last_accepted(point: Str) -> Notice? {
+  Outbox.send.calls
+    .filter(call => call.args.notice.point == point and call.result == :accepted)
+    .map(call => call.args.notice)
+    .last()
+}
+
+// One of the mails may fail, in any way that the outbox can.
+test "an alarm's mail always precedes the matching reset mail" (
+  faults: List<Fault>,
+  alarm_time: Seconds,
+  reset_time: Seconds,
+  failing_mail: Size,
+  failure: Outbox.send,
+) {
+  rules = Rules {
+    alarm_time: alarm_time * 250ms,
+    reset_time: reset_time * 250ms,
+    lowest_priority: 2,
+  }
+
+  notices = machine.replay(faults.flat_map(entries_for), rules, Moment.from_seconds(1000))
+  for at in 0..notices.size {
+    Outbox.send.answer_next(if at == failing_mail % notices.size { failure } else { :accepted })
+  }
+
+  mailing.send_all(notices, _ => {}) catch _ {}
+
+  expect before Outbox.send(notice) {
+    notice.kind is :alarm(_) or last_accepted(notice.point)?.kind is some(:alarm(_))
+  }
 }
