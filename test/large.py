@@ -1,0 +1,26 @@
+#!/usr/bin/env python3
+"""Replays a million lines from a thousand points, with each point's lines in one run, newest first."""
+import os
+import subprocess
+
+POINTS, FAULTS = 1000, 500
+
+
+def time(second):
+    return f"2020-01-05T{second // 3600:02}:{second // 60 % 60:02}:{second % 60:02}.000Z"
+
+
+with open("large.log", "w") as log:
+    for point in range(POINTS):
+        for fault in reversed(range(FAULTS)):
+            log.write(f"{time(fault * 60 + 20)} mep-{point:04} lost-checks cleared\n")
+            log.write(f"{time(fault * 60)} mep-{point:04} lost-checks raised\n")
+
+expected = "".join(
+    f"{time(fault * 60 + second)} {kind} mep-{point:04}: {what}\n"
+    for fault in range(FAULTS)
+    for second, kind, what in [(3, "ALARM", "lost-checks (priority 3)"), (30, "RESET", "all defects clear")]
+    for point in range(POINTS)
+)
+command = [os.environ["PROGRAM"], "--dry-run", "--alarm-time", "3s", "large.log"]
+assert subprocess.check_output(command, text=True, timeout=120) == expected
