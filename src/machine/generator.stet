@@ -1,6 +1,8 @@
 // The fault notification state machine of one maintenance point.
 pub module
 
+part spec
+
 import cfm { Change, Defect, Notice, Priority }
 
 pub type Timer = Duration where it >= 0s
@@ -10,19 +12,46 @@ pub data Rules { alarm_time: Timer, reset_time: Timer, lowest_priority: Priority
 type Generator {
   point: Text,
   rules: Rules,
+  now: Moment,
   raised_since: Map<Defect, Moment> = Map(),  // only the defects that are raised now
-  last_cleared: Moment = Moment.epoch(),  // always set before a reset can be due
+  last_cleared: Moment,  // or when the replay started, if nothing has cleared
   alarmed_priority: Int = 0,  // of the latest alarm, or 0 if there's been none since the last reset
   notices: List<Notice> = [],
+  applied: ProofOnly<List<Change>> = proof_only([]),
 }
+  // The state agrees with the changes that have been applied.
+  claim @last_cleared <= @now
+  claim every _, since in @raised_since { since <= @now }
+  claim every defect: Defect {
+    every moment: Moment {
+      match @raised_since.get(defect) {
+        some(since) => if moment >= since { is_present(@applied, defect, moment) }
+        none => if moment >= @last_cleared { not is_present(@applied, defect, moment) }
+      }
+    }
+  }
+
+  // The notices so far keep the rules.
+  claim every notice in @notices {
+    notice.time <= @now and is_justified(notice, @applied, @rules)
+  }
+  claim escalates_and_resets(@notices)
+  claim @alarmed_priority == standing_priority(@notices, @notices.size)
 
 // Returns the alarms and resets that one point's changes lead to by the time `end`, in order.
 internal fn notices_for(point: Str, changes: [Change], rules: Rules, end: Moment) -> List<Notice> {
-  require every at in 1..changes.size { changes[at - 1].time <= changes[at].time }
-  require every change in changes { change.time <= end }
+  proved require every at in 1..changes.size { changes[at - 1].time <= changes[at].time }
+  proved require every change in changes { change.time <= end }
 
-  var generator = Generator { point, rules }
-  for change in changes {
+  claim every notice in result { notice.time <= end and is_justified(notice, changes, rules) }
+  claim escalates_and_resets(result)
+
+  start = changes.first()?.time else end
+  var generator = Generator { point, rules, now: start, last_cleared: start }
+  for at, change in changes {
+    invariant generator.applied == changes[..at] and generator.rules == rules
+    invariant generator.now == if at == 0 { start } else { changes[at - 1].time }
+
     generator.advance(change.time)
     generator.apply(change)
   }
@@ -32,25 +61,34 @@ internal fn notices_for(point: Str, changes: [Change], rules: Rules, end: Moment
 }
 
 fn Generator.apply(edit self, change: Change) {
+  proved require change.time == @now
+  claim @applied == old @applied + [change]
+
   is_raised = @raised_since.has(change.defect)
   match change.action {
-    :raised => if not is_raised { @raised_since[change.defect] = change.time }
+    :raised => if not is_raised { @raised_since[change.defect] = @now }
     :cleared => if is_raised {
       _ = @raised_since.swap_remove(change.defect)
-      @last_cleared = change.time
+      @last_cleared = @now
     }
   }
+
+  @applied = proof_only(@applied + [change])
 }
 
 // Lets time pass with no change, and adds a notice for each timer that runs out by `now`.
 fn Generator.advance(edit self, now: Moment) {
-  while @first_alarm_due(now) is some((defect, since)) {
+  proved require now >= @now
+  claim @now == now
+
+  @now = now
+  while @first_alarm_due() is some((defect, since)) {
     time = since + @rules.alarm_time
     @notices.push(Notice { point: @point, kind: :alarm(defect), time, since })
     @alarmed_priority = defect.priority
   }
 
-  if @is_reset_due(now) {
+  if @is_reset_due() {
     time = @last_cleared + @rules.reset_time
     @notices.push(Notice { point: @point, kind: :reset, time, since: @last_cleared })
     @alarmed_priority = 0
@@ -59,10 +97,14 @@ fn Generator.advance(edit self, now: Moment) {
 
 // Of the defects whose alarms are due, returns the one that was raised first, and when that was.
 // In a tie, it's the one with the highest priority.
-fn Generator.first_alarm_due(self, now: Moment) -> (Defect, Moment)? {
+fn Generator.first_alarm_due(self) -> (Defect, Moment)? {
+  claim if result is some((defect, since)) {
+    @raised_since.get(defect) == since and @can_alarm(defect) and @now - since >= @rules.alarm_time
+  }
+
   var first: (Defect, Moment)? = none
   for defect, since in @raised_since {
-    if not @can_alarm(defect) or now - since < @rules.alarm_time { continue }
+    if not @can_alarm(defect) or @now - since < @rules.alarm_time { continue }
     if first is some((other, other_since))
         and (other_since, defect.priority) < (since, other.priority) {
       continue
@@ -79,6 +121,6 @@ fn Generator.can_alarm(self, defect: Defect) -> Bool {
 }
 
 // A defect that's too minor to alarm still holds off the reset.
-fn Generator.is_reset_due(self, now: Moment) -> Bool {
-  @alarmed_priority > 0 and @raised_since.is_empty() and now - @last_cleared >= @rules.reset_time
+fn Generator.is_reset_due(self) -> Bool {
+  @alarmed_priority > 0 and @raised_since.is_empty() and @now - @last_cleared >= @rules.reset_time
 }

@@ -9,6 +9,8 @@ import ./generator { Rules }
 pub fn replay(entries: [Entry], rules: Rules, end: Moment) -> List<Notice> {
   var by_point = Map<Text, List<Change>>()
   for entry in entries {
+    invariant every _, changes in by_point { changes.all(change => change.time <= end) }
+
     if entry.change.time <= end { by_point.get_or_insert(entry.point, []).push(entry.change) }
   }
 

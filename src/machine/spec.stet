@@ -1,0 +1,50 @@
+// The terms that the state machine's claims use. They're about the log, and use none of its code.
+part of generator
+
+// A defect is present if the latest change to it, up to that moment, raised it.
+spec fn is_present(changes: [Change], defect: Defect, moment: Moment) -> Bool {
+  last = changes.last() else return false
+  if last.defect == defect and last.time <= moment { return last.action is :raised }
+  is_present(changes[..changes.size - 1], defect, moment)
+}
+
+// Whether `moment` is in the stretch of that length that leads up to `time`.
+spec fn leads_up_to(moment: Moment, time: Moment, length: Duration) -> Bool {
+  0s < time - moment <= length
+}
+
+// An alarm is for a defect that's serious enough, and was present for the whole alarm time. Before
+// a reset, no defect was present for the whole reset time.
+spec fn is_justified(notice: Notice, changes: [Change], rules: Rules) -> Bool {
+  match notice.kind {
+    :alarm(defect) => defect.priority >= rules.lowest_priority and every moment: Moment {
+      if leads_up_to(moment, notice.time, rules.alarm_time) { is_present(changes, defect, moment) }
+    }
+    :reset => every defect: Defect {
+      every moment: Moment {
+        if leads_up_to(moment, notice.time, rules.reset_time) {
+          not is_present(changes, defect, moment)
+        }
+      }
+    }
+  }
+}
+
+// The priority of the alarm that stands after the first `count` notices, or 0 if none does.
+spec fn standing_priority(notices: [Notice], count: Int) -> Int {
+  if 0 < count <= notices.size and notices[count - 1].kind is :alarm(defect) {
+    defect.priority
+  } else {
+    0
+  }
+}
+
+// An alarm outranks the one that stands, and a reset needs one to be standing.
+spec fn escalates_and_resets(notices: [Notice]) -> Bool {
+  every at in 0..notices.size {
+    match notices[at].kind {
+      :alarm(defect) => defect.priority > standing_priority(notices, at)
+      :reset => standing_priority(notices, at) > 0
+    }
+  }
+}
