@@ -22,6 +22,11 @@ type Generator {
   // The state agrees with the changes that have been applied.
   claim @last_cleared <= @now
   claim every _, since in @raised_since { since <= @now }
+  claim every defect, since in @raised_since {
+    @applied.has(Change { time: since, defect, action: :raised })
+  }
+  claim @applied.is_empty() or any change in @applied { change.time >= @last_cleared }
+  claim @alarmed_priority == 0 or not @applied.is_empty()
   claim every defect: Defect {
     every moment: Moment {
       match @raised_since.get(defect) {
@@ -45,6 +50,15 @@ internal fn notices_for(point: Str, changes: [Change], rules: Rules, end: Moment
 
   claim every notice in result { notice.time <= end and is_justified(notice, changes, rules) }
   claim escalates_and_resets(result)
+
+  // Wherever a replay ends, it leaves no lasting defect unreported, and no clean link in alarm.
+  claim every defect: Defect {
+    if is_alarm_owed(changes, defect, rules, end) {
+      standing_priority(result, result.size) >= defect.priority
+    }
+  }
+
+  claim if is_reset_owed(changes, rules, end) { standing_priority(result, result.size) == 0 }
 
   start = changes.first()?.time else end
   var generator = Generator { point, rules, now: start, last_cleared: start }
@@ -80,6 +94,7 @@ fn Generator.apply(edit self, change: Change) {
 fn Generator.advance(edit self, now: Moment) {
   proved require now >= @now
   claim @now == now
+  claim @first_alarm_due() is none and not @is_reset_due()
 
   @now = now
   while @first_alarm_due() is some((defect, since)) {
@@ -100,6 +115,12 @@ fn Generator.advance(edit self, now: Moment) {
 fn Generator.first_alarm_due(self) -> (Defect, Moment)? {
   claim if result is some((defect, since)) {
     @raised_since.get(defect) == since and @can_alarm(defect) and @now - since >= @rules.alarm_time
+  }
+
+  claim if result is none {
+    every defect, since in @raised_since {
+      not @can_alarm(defect) or @now - since < @rules.alarm_time
+    }
   }
 
   var first: (Defect, Moment)? = none

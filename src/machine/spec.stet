@@ -48,3 +48,18 @@ spec fn escalates_and_resets(notices: [Notice]) -> Bool {
     }
   }
 }
+
+// The defect is present at the end, and no line has mentioned it for the whole alarm time.
+spec fn is_alarm_owed(changes: [Change], defect: Defect, rules: Rules, end: Moment) -> Bool {
+  defect.priority >= rules.lowest_priority
+    and is_present(changes, defect, end)
+    and every change in changes {
+      change.defect != defect or end - change.time >= rules.alarm_time
+    }
+}
+
+// No defect is present at the end, and there's been no line for the whole reset time.
+spec fn is_reset_owed(changes: [Change], rules: Rules, end: Moment) -> Bool {
+  (every defect: Defect { not is_present(changes, defect, end) })
+    and every change in changes { end - change.time >= rules.reset_time }
+}
