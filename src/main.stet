@@ -112,6 +112,15 @@ fn mail_notices(notices: [Notice], skip: Size) {
 }
 
 fn run(options: Options) {
+  claim if options.dry_run { mail_notices never called }
+
+  // Nothing is mailed until every log has been read to its end without a fault.
+  claim before mail_notices(_, _) {
+    replay_logs returned _ and read_log never failed and parsing.parse_line never failed
+  }
+
+  claim never uses network except [mail_notices, RelayOutbox.close]
+
   if options.dry_run {
     for notice in unsent(replay_logs(options), options.skip) { print_notice(notice) }
     return

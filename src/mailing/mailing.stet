@@ -15,6 +15,18 @@ pub data Stopped { sent: Size, why: Text, may_have_arrived: Bool }
 
 // Calls `on_sent` with each notice once its mail has been accepted.
 pub fn send_all(notices: [Notice], on_sent: fn(Notice)) {
+  // The notices go out in order, each once, and only if all the earlier ones were accepted.
+  claim before Outbox.send(notice) {
+    notices.get(Outbox.send.calls.size) == notice
+      and every Outbox.send(_) returned answer { answer is :accepted }
+  }
+
+  // It succeeds exactly when every notice was accepted, and otherwise says how many were.
+  claim succeeds
+    == (Outbox.send.calls.size == notices.size
+      and every Outbox.send(_) returned answer { answer is :accepted })
+  claim if fails Stopped(stopped) { Outbox.send.calls.size == stopped.sent + 1 }
+
   for sent, notice in notices {
     match Outbox.send(notice) {
       :accepted => on_sent(notice)
