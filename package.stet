@@ -4,6 +4,11 @@ stet 55 sha384:26ddffcae810c9e652173bd82c143449b901fbec22662ef3d37be99e9c436ea6b
 limits src/main.stet
   may read args
   may connect to $SMTP
+  only src/mailing/ may use network
+  // The layers don't call each other. They share the types in src/cfm, and main joins them.
+  only src/main, src/parsing/ may use src/parsing/
+  only src/main, src/machine/ may use src/machine/
+  only src/main, src/mailing/ may use src/mailing/
 
 folder src/cfm restricted
 folder src/parsing restricted
