@@ -31,3 +31,8 @@ Each maintenance point is judged by itself.
 - Raising a defect that's already raised, or clearing one that's already clear, changes nothing.
 - Clearing a defect and raising it again starts its timer again, even if both lines have one time.
 - Every point starts a run clear, with no alarm. Nothing is kept from one run to the next.
+- The lines' times decide their order, even within one log, to the microsecond. Lines that have the
+  same time are replayed in the order given.
+- Points are told apart by their exact names, which can't hold spaces or control characters.
+- Mail goes out by time, and then by the point's name. It goes to one address, and isn't retried.
+- `--skip` takes the engineer's word that the skipped mails were sent, so rule 4 rests on it.
