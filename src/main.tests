@@ -42,6 +42,61 @@ test "replays a file or standard input" with scenarios {
   })
 }
 
+// The names and numbers are README.md's, and are written out so that they don't follow the code's.
+test "every defect alarms by default, under its own name and priority" with scenarios {
+  with_tool(() => {
+    (label, priority) = each(
+      ("remote-defect", 1),
+      ("mac-status", 2),
+      ("lost-checks", 3),
+      ("errored-checks", 4),
+      ("cross-connection", 5),
+    )
+    expect preview("-", input: "2020-01-05T08:00:00Z east {label} raised")
+      == printed(["2020-01-05T08:00:02.500Z ALARM east: {label} (priority {priority})\n"])
+  })
+}
+
+test "points are told apart by their exact names" with scenarios {
+  with_tool(() => {
+    (one, other) = each(
+      ("East", "east"),
+      ("BODØ", "BODø"),
+      ("east", "east/1"),
+      ("east/01", "east/1"),
+      ("a\u{30a}s", "ås"),
+    )
+    log = """
+      2020-01-05T08:00:00Z {other} lost-checks raised
+      2020-01-05T08:00:00Z {one} lost-checks raised
+      2020-01-05T08:05:04Z {other} lost-checks cleared
+      """
+    expect preview("-", input: log) == printed([
+      first_alarm.replace("east", one),
+      first_alarm.replace("east", other),
+      the_reset.replace("east", other),
+    ])
+  })
+}
+
+test "times count to the microsecond" with scenarios {
+  with_tool(() => {
+    raised = "2020-01-05T08:00:00.000002Z east lost-checks raised\n"
+    cleared = "2020-01-05T08:00:00.000001Z east lost-checks cleared\n"
+    expect preview("-", input: raised + cleared).stdout.count("ALARM") == 1
+    expect preview("-", input: raised + cleared.replace("00.0", "02.5")) == printed([])
+  })
+}
+
+test "lines that have the same time keep the order of their logs" with scenarios {
+  with_tool(() => {
+    write_file("raised.log", "2020-01-05T08:00:00Z east lost-checks raised")
+    write_file("cleared.log", "2020-01-05T08:00:00Z east lost-checks cleared")
+    expect preview("cleared.log raised.log") == printed([first_alarm])
+    expect preview("raised.log cleared.log") == printed([])
+  })
+}
+
 test "merges several logs by time" with scenarios {
   with_tool(() => {
     write_file("early.log", day_log.lines()[..5].join("\r\n"))

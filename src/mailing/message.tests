@@ -26,6 +26,20 @@ test "an alarm names the point, the defect and the times" {
   ]
 }
 
+test "an alarm says what its defect means" {
+  openings = cfm.Defect.all.map(defect => {
+    "{mail_for(Notice { ..alarm, kind: :alarm(defect) }).text.lines()[0]}"
+  })
+
+  expect openings == [
+    "Fault alarm at east: the far end reports a defect.",
+    "Fault alarm at east: a port or an interface at the far end is down.",
+    "Fault alarm at east: continuity checks aren't arriving.",
+    "Fault alarm at east: invalid continuity checks are arriving.",
+    "Fault alarm at east: continuity checks are arriving from another service.",
+  ]
+}
+
 test "a reset names the point and the times" {
   mail = mail_for(Notice { ..alarm, kind: :reset })
   expect mail.subject == "RESET east: all defects clear"
