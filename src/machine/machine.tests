@@ -3,7 +3,8 @@ import cfm { Action, Defect, NoticeKind, Priority }
 // Few points and seconds, so that lines often share them.
 type Point = a | b
 type Second = Int where 0 <= it <= 24
-type Seconds = Int where 1 <= it <= 5
+type LastSecond = Int where 0 <= it <= 34
+type Seconds = Int where 0 <= it <= 5
 data Line { second: Second, point: Point, defect: Defect, action: Action }
 
 fn entry(line: Line) -> Entry {
@@ -22,11 +23,13 @@ data Model {
   alarmed: List<Defect> = [],
 }
 
-fn Model.pass_second(edit self, alarm: Int, reset: Int, lowest: Int) -> NoticeKind? {
+fn Model.pass_second(edit self) {
   for defect in @seconds_raised.keys() { @seconds_raised.increment(defect) }
   @seconds_clear = if @seconds_raised.is_empty() { @seconds_clear + 1 } else { 0 }
+}
 
-  lasting = Defect.all.filter(defect => (@seconds_raised.get(defect) else 0) >= alarm)
+fn Model.notify(edit self, alarm: Int, reset: Int, lowest: Int) -> NoticeKind? {
+  lasting = @seconds_raised.keys().filter(defect => @seconds_raised[defect] >= alarm)
   if lasting.max_by(defect => defect.priority) is some(worst)
       and worst.priority >= lowest
       and @alarmed.all(earlier => worst.priority > earlier.priority) {
@@ -34,7 +37,7 @@ fn Model.pass_second(edit self, alarm: Int, reset: Int, lowest: Int) -> NoticeKi
     return :alarm(worst)
   }
 
-  if @seconds_clear < reset or @alarmed.is_empty() { return none }
+  if not @seconds_raised.is_empty() or @seconds_clear < reset or @alarmed.is_empty() { return none }
   @alarmed.clear()
   :reset
 }
@@ -48,30 +51,55 @@ fn Model.read(edit self, line: Line) {
   }
 }
 
-test "matches a model that counts the seconds" (
-  lines: List<Line>,
-  alarm: Seconds,
-  reset: Seconds,
-  lowest: Priority,
-  last_second: Second,
-) {
+fn expect_same_as_model(lines: [Line], alarm: Int, reset: Int, lowest: Priority, last_second: Int) {
   var models = [Model {}, Model {}], expected = List<Notice>()
-  for second in 0..=last_second + 10 {
+  for second in 0..=last_second {
+    time = Moment.from_seconds(second)
     for point in Point.all {
       edit model = models[Int(point)]
-      if model.pass_second(alarm, reset, lowest) is some(kind) {
-        since = Moment.from_seconds(second - if kind is :reset { reset } else { alarm })
-        expected.push(Notice { point: point.name, kind, time: Moment.from_seconds(second), since })
+      model.pass_second()
+      var kinds = [model.notify(alarm, reset, lowest)].filter_map(kind => kind)
+      for line in lines {
+        if line.second != second or line.point != point { continue }
+        model.read(line)
+        if model.notify(alarm, reset, lowest) is some(kind) { kinds.push(kind) }
       }
 
-      for line in lines {
-        if line.second == second and line.point == point { model.read(line) }
+      for kind in kinds {
+        since = time - (if kind is :reset { reset } else { alarm }) * 1s
+        expected.push(Notice { point: point.name, kind, time, since })
       }
     }
   }
 
   rules = Rules { alarm_time: alarm * 1s, reset_time: reset * 1s, lowest_priority: lowest }
-  expect replay(lines.map(entry), rules, Moment.from_seconds(last_second + 10)) == expected
+  expect replay(lines.map(entry), rules, Moment.from_seconds(last_second)) == expected
+}
+
+test "matches a model that counts the seconds" (
+  lines: List<Line>,
+  alarm: Seconds,
+  reset: Seconds,
+  lowest: Priority,
+  last_second: LastSecond,
+) {
+  expect_same_as_model(lines, alarm, reset, lowest, last_second)
+}
+
+// Drawn lines seldom clear the very defect that was raised, at the very time that a timer runs out.
+test "matches the model on every log of four lines, two defects and steps of up to a second" {
+  (alarm, reset) = (each(0..=2), each(0..=1))
+  for choices in 0..8.pow(4) {
+    var lines = List<Line>(), second = 0
+    for at in 0..4 {
+      choice = choices / 8.pow(at) % 8
+      second += choice / 4
+      defect = Defect.all[choice / 2 % 2]
+      lines.push(Line { second, point: :a, defect, action: Action.all[choice % 2] })
+    }
+
+    expect_same_as_model(lines, alarm, reset, lowest: 1, last_second: second + 2)
+  }
 }
 
 test "one point's defects don't affect another's" {
