@@ -295,3 +295,58 @@ test "an alarm's mail always precedes the matching reset mail" (
     notice.kind is :alarm(_) or last_accepted(notice.point)?.kind is some(:alarm(_))
   }
 }
+
+fn log_for(faults: [Fault]) -> Text {
+  faults.flat_map(entries_for)
+    .map(entry => {
+      change = entry.change
+      "{change.time} {entry.point} {change.defect.label} {change.action.name}\n"
+    })
+    .join("")
+}
+
+// Whether the list heard of an alarm before each reset, and since the point's previous reset.
+fn has_alarm_before_each_reset(subjects: [Text]) -> Bool {
+  var in_alarm = Set<Text>()
+  for subject in subjects {
+    [kind, point, ..] = subject.words().list() else return false
+    if kind == "ALARM" {
+      in_alarm.add(point)
+    } else if not in_alarm.swap_remove(point) {
+      return false
+    }
+  }
+
+  true
+}
+
+type Faults = List<Fault> where 1 <= it.size <= 6
+
+// This one runs the whole command. The relay refuses one mail, and the engineer does as they're
+// told.
+test "the relay gets each alarm before its reset, across a failure and a second run" (
+  faults: Faults,
+  alarm_time: Seconds,
+  reset_time: Seconds,
+  failing_mail: Size,
+) with scenarios {
+  with_tool(() => {
+    write_file("faults.log", log_for(faults))
+    arguments = "faults.log --alarm-time {alarm_time / 4}s --reset-time {reset_time / 4}s"
+    due = preview(arguments).stdout.lines().map(line => "{line.cut(' ').1 else ""}")
+    if due.is_empty() { return }
+
+    sent = failing_mail % due.size
+    set_peer("smtp", :slow(10s), optional: sent == 0)
+    process = start_command("--from cfm@example.net --to ops@example.net {arguments}")
+    expect becomes_true(1h, () => mailed_subjects().size == sent)
+    set_peer("smtp", :status(451))
+    expect process.wait_for_exit(1h) == 3
+    expect process.stderr().ends_with("--skip {sent}\n")
+
+    set_peer("smtp", :ok)
+    expect send("{arguments} --skip {sent}").exit_code == 0
+    expect has_alarm_before_each_reset(mailed_subjects())
+    expect mailed_subjects() == due
+  })
+}
