@@ -34,7 +34,8 @@ If it says that the mail "may not have been sent", going on can deliver that one
 same logs without `--skip` mails everything again.
 
 It exits with 1 for a damaged log, 2 for a wrong option or setting or a log that can't be read, and 3
-for a mail that wasn't accepted.
+for a mail that wasn't accepted. Mailing goes on if the lines can't be printed, as after `| head`, and
+it then exits with 4 once every mail is sent.
 
 ## The logs
 Each line has a time with its zone (RFC 3339), a maintenance point, a defect, and `raised` or

@@ -39,7 +39,12 @@ Options is cli.Cli {
 }
 
 // The ways that a run can fail. Each one holds the message for the user.
-type Failure = damaged_log(Text) | unreadable_log(Text) | bad_setting(Text) | mail_failed(Text)
+type Failure =
+  | damaged_log(Text)
+  | unreadable_log(Text)
+  | bad_setting(Text)
+  | mail_failed(Text)
+  | output_lost(Text)
 
 fn read_log(log: cli.FileOrDash, edit entries: List<Entry>) {
   var line_number = 0
@@ -76,7 +81,7 @@ fn replay_logs(options: Options) -> List<Notice> {
   machine.replay(entries, rules, options.until else default_end(entries, Clock.now()))
 }
 
-fn print_notice(notice: Notice) { Console.print("{notice.time} {notice.summary()}") }
+fn output_line(notice: Notice) -> Text { "{notice.time} {notice.summary()}" }
 
 fn required_address(option: Str, given: Text?) -> smtp.Address {
   text = given else fail Failure.bad_setting("{option} is required, except with --dry-run")
@@ -103,11 +108,19 @@ fn unsent(notices: [Notice], skip: Size) -> [Notice] {
 }
 
 fn mail_notices(notices: [Notice], skip: Size) {
-  mailing.send_all(unsent(notices, skip), print_notice) catch mailing.Stopped(stopped) {
+  var is_output_lost = false
+  mailing.send_all(unsent(notices, skip), notice => {
+    // After `| head`, Console.print would end the run without a word, with mail still to send.
+    io.write_stdout("{output_line(notice)}\n") catch _ { is_output_lost = true }
+  }) catch mailing.Stopped(stopped) {
     sent = skip + stopped.sent
     outcome = if stopped.may_have_arrived { "may not have been sent" } else { "wasn't sent" }
     problem = "mail {sent + 1} of {notices.size} {outcome}: {stopped.why}"
     fail Failure.mail_failed("{problem}. To go on from that mail, run again with --skip {sent}")
+  }
+
+  if is_output_lost {
+    fail Failure.output_lost("every mail was sent, but not all could be printed")
   }
 }
 
@@ -122,7 +135,7 @@ fn run(options: Options) {
   claim never uses network except [mail_notices, RelayOutbox.close]
 
   if options.dry_run {
-    for notice in unsent(replay_logs(options), options.skip) { print_notice(notice) }
+    for notice in unsent(replay_logs(options), options.skip) { Console.print(output_line(notice)) }
     return
   }
 
@@ -143,6 +156,7 @@ fn main() -> u8 {
       :damaged_log(message) => report_error(1, message)
       :unreadable_log(message) | :bad_setting(message) => report_error(2, message)
       :mail_failed(message) => report_error(3, message)
+      :output_lost(message) => report_error(4, message)
     }
   }
 

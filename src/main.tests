@@ -251,6 +251,30 @@ test "a run stops where the relay fails, and can go on from there" with scenario
   })
 }
 
+test "mailing goes on when nobody reads the output" with scenarios {
+  with_tool(() => {
+    set_peer("smtp", :slow(10s))
+    process = start_command("--from cfm@example.net --to ops@example.net day.log")
+    process.close_output()
+    exit_code = process.wait_for_exit(1h)
+    expect mailed_subjects() == day_subjects
+    expect exit_code == 4
+    expect process.stderr() == "cfm-mailer: every mail was sent, but not all could be printed\n"
+  })
+}
+
+test "a failed mail is reported even when nobody reads the output" with scenarios {
+  with_tool(() => {
+    set_peer("smtp", :slow(10s))
+    process = start_command("--from cfm@example.net --to ops@example.net day.log")
+    process.close_output()
+    expect becomes_true(1m, () => mailed_subjects().size == 2)
+    set_peer("smtp", :status(451))
+    expect process.wait_for_exit(1h) == 3
+    expect process.stderr().ends_with("--skip 2\n")
+  })
+}
+
 // A fault at one of two points. It's short enough, and near enough to others, to meet every timer.
 data Fault { is_east: Bool, defect: Defect, start: Seconds, length: Seconds }
 type Seconds = Int where 0 <= it <= 40

@@ -54,7 +54,7 @@ class Session(socketserver.StreamRequestHandler):
                 self.reply("250 ok")
 
 
-def run(*options, tls=None, final_reply="250 queued", log=LOG, **settings):
+def run(*options, tls=None, final_reply="250 queued", log=LOG, output=subprocess.PIPE, **settings):
     """Returns how the program ended, and the relay with what it received."""
     with socketserver.TCPServer(("127.0.0.1", 0), Session) as relay:
         relay.tls, relay.final_reply, relay.commands, relay.mails = tls, final_reply, [], []
@@ -62,7 +62,7 @@ def run(*options, tls=None, final_reply="250 queued", log=LOG, **settings):
         result = subprocess.run(
             [os.environ["PROGRAM"], "-", "--from", "cfm@example.net", "--to", "ops@example.net", *options],
             env={**os.environ, "SMTP": f"localhost:{relay.server_address[1]}", **settings},
-            input=log, capture_output=True, encoding="utf-8", timeout=50,
+            input=log, stdout=output, stderr=subprocess.PIPE, encoding="utf-8", timeout=50,
         )
         relay.shutdown()
     print(options, result.returncode, result.stderr)
@@ -97,6 +97,12 @@ assert "mail 1 of 2 wasn't sent" in result.stderr and "looks like spam" in resul
 result, relay = run("--no-tls", final_reply=None)
 assert result.returncode == 3 and subjects(relay) == [ALARM]
 assert "mail 1 of 2 may not have been sent" in result.stderr
+
+# A pipe that nobody reads, as after `| head`, doesn't stop the mail.
+reader, writer = os.pipe()
+os.close(reader)
+result, relay = run("--no-tls", output=writer)
+assert result.returncode == 4 and subjects(relay) == [ALARM, RESET]
 
 # Without --no-tls, mail goes only to a relay that has a certificate that we trust.
 tls = make_tls()
