@@ -1,7 +1,7 @@
 // The fault notification state machine of one maintenance point.
 pub module
 
-part spec
+part spec, due, lemmas
 
 import cfm { Change, Defect, Notice, Priority }
 
@@ -35,6 +35,11 @@ type Generator {
       }
     }
   }
+  claim every defect: Defect { @raised_since.get(defect) == raised_at(@applied, defect) }
+  claim match cleared_at(@applied) {
+    some(time) => time == @last_cleared
+    none => @alarmed_priority == 0 or not @raised_since.is_empty()
+  }
 
   // The notices so far keep the rules.
   claim every notice in @notices {
@@ -48,6 +53,7 @@ internal fn notices_for(point: Str, changes: [Change], rules: Rules, end: Moment
   proved require every at in 1..changes.size { changes[at - 1].time <= changes[at].time }
   proved require every change in changes { change.time <= end }
 
+  claim result == due_notices(point, changes, rules, end)
   claim every notice in result { notice.time <= end and is_justified(notice, changes, rules) }
   claim escalates_and_resets(result)
 
@@ -65,6 +71,9 @@ internal fn notices_for(point: Str, changes: [Change], rules: Rules, end: Moment
   for at, change in changes {
     invariant generator.applied == changes[..at] and generator.rules == rules
     invariant generator.now == if at == 0 { start } else { changes[at - 1].time }
+    invariant generator.point == point
+    invariant generator.notices
+      == due_notices(point, changes[..max(at - 1, 0)], rules, generator.now)
 
     generator.advance(change.time)
     generator.apply(change)
@@ -94,15 +103,32 @@ fn Generator.apply(edit self, change: Change) {
 fn Generator.advance(edit self, now: Moment) {
   proved require now >= @now
   claim @now == now
+  claim @notices == old @notices + newly_due(old @alarmed_priority, @point, @applied, @rules, now)
   claim @first_alarm_due() is none and not @is_reset_due()
 
   @now = now
   while @first_alarm_due() is some((defect, since)) {
+    invariant @notices + alarms_above(@alarmed_priority, @point, @applied, @rules, now)
+      == old @notices + alarms_above(old @alarmed_priority, @point, @applied, @rules, now)
+    invariant not @raised_since.is_empty()
+      or (@alarmed_priority == old @alarmed_priority and @notices == old @notices)
+
+    proof skips_quiet_priorities(
+      @alarmed_priority,
+      defect.priority - 1,
+      @point,
+      @applied,
+      @rules,
+      now,
+    )
     time = since + @rules.alarm_time
+    prove alarm_for(@point, @applied, defect, @rules, now)
+      == Notice { point: @point, kind: :alarm(defect), time, since }
     @notices.push(Notice { point: @point, kind: :alarm(defect), time, since })
     @alarmed_priority = defect.priority
   }
 
+  proof skips_quiet_priorities(@alarmed_priority, 5, @point, @applied, @rules, now)
   if @is_reset_due() {
     time = @last_cleared + @rules.reset_time
     @notices.push(Notice { point: @point, kind: :reset, time, since: @last_cleared })
@@ -117,6 +143,12 @@ fn Generator.first_alarm_due(self) -> (Defect, Moment)? {
     @raised_since.get(defect) == since and @can_alarm(defect) and @now - since >= @rules.alarm_time
   }
 
+  claim if result is some((first, first_since)) {
+    every defect, since in @raised_since {
+      not @can_alarm(defect) or (first_since, defect.priority) <= (since, first.priority)
+    }
+  }
+
   claim if result is none {
     every defect, since in @raised_since {
       not @can_alarm(defect) or @now - since < @rules.alarm_time
@@ -125,6 +157,14 @@ fn Generator.first_alarm_due(self) -> (Defect, Moment)? {
 
   var first: (Defect, Moment)? = none
   for defect, since in @raised_since {
+    invariant every seen, seen_since in @raised_since {
+      _rest.has(seen)
+        or not @can_alarm(seen)
+        or @now - seen_since < @rules.alarm_time
+        or (first is some((best, best_since))
+          and (best_since, seen.priority) <= (seen_since, best.priority))
+    }
+
     if not @can_alarm(defect) or @now - since < @rules.alarm_time { continue }
     if first is some((other, other_since))
         and (other_since, defect.priority) < (since, other.priority) {
