@@ -40,6 +40,9 @@ type Generator {
     some(time) => time == @last_cleared
     none => @alarmed_priority == 0 or not @raised_since.is_empty()
   }
+  claim if @alarmed_priority > 0 and @raised_since.is_empty() {
+    came_clean(@applied, @last_cleared)
+  }
 
   // The notices so far keep the rules.
   claim every notice in @notices {

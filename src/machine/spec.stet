@@ -13,20 +13,39 @@ spec fn leads_up_to(moment: Moment, time: Moment, length: Duration) -> Bool {
   0s < time - moment <= length
 }
 
-// An alarm is for a defect that's serious enough, and was present for the whole alarm time. Before
-// a reset, no defect was present for the whole reset time.
+// Whether a `cleared` line at that time left no defect present, if only until the next line.
+spec fn came_clean(changes: [Change], time: Moment) -> Bool {
+  last = changes.last() else return false
+  if last.time == time and last.action is :cleared and is_clean(changes, time) { return true }
+  came_clean(changes[..changes.size - 1], time)
+}
+
+spec fn is_clean(changes: [Change], moment: Moment) -> Bool {
+  every defect: Defect { not is_present(changes, defect, moment) }
+}
+
+// An alarm is for a defect that's serious enough, was raised exactly the alarm time before it, and
+// was present from then on. A reset comes exactly the reset time after the link came clean, with no
+// defect present in between. With a timer of 0, it's the line at `since` that justifies it.
 spec fn is_justified(notice: Notice, changes: [Change], rules: Rules) -> Bool {
   match notice.kind {
-    :alarm(defect) => defect.priority >= rules.lowest_priority and every moment: Moment {
-      if leads_up_to(moment, notice.time, rules.alarm_time) { is_present(changes, defect, moment) }
-    }
-    :reset => every defect: Defect {
-      every moment: Moment {
-        if leads_up_to(moment, notice.time, rules.reset_time) {
-          not is_present(changes, defect, moment)
+    :alarm(defect) => defect.priority >= rules.lowest_priority
+      and changes.has(Change { time: notice.since, defect, action: :raised })
+      and notice.time - notice.since == rules.alarm_time
+      and every moment: Moment {
+        if leads_up_to(moment, notice.time, rules.alarm_time) {
+          is_present(changes, defect, moment)
         }
       }
-    }
+    :reset => came_clean(changes, notice.since)
+      and notice.time - notice.since == rules.reset_time
+      and every defect: Defect {
+        every moment: Moment {
+          if leads_up_to(moment, notice.time, rules.reset_time) {
+            not is_present(changes, defect, moment)
+          }
+        }
+      }
   }
 }
 
