@@ -53,12 +53,12 @@ type Generator {
 
 // Returns the alarms and resets that one point's changes lead to by the time `end`, in order.
 internal fn notices_for(point: Str, changes: [Change], rules: Rules, end: Moment) -> List<Notice> {
-  proved require every at in 1..changes.size { changes[at - 1].time <= changes[at].time }
-  proved require every change in changes { change.time <= end }
+  proved require is_in_order_up_to(changes, end)
 
   claim result == due_notices(point, changes, rules, end)
   claim every notice in result { notice.time <= end and is_justified(notice, changes, rules) }
   claim escalates_and_resets(result)
+  claim is_in_time_order(result) and every notice in result { notice.point == point }
 
   // Wherever a replay ends, it leaves no lasting defect unreported, and no clean link in alarm.
   claim every defect: Defect {
@@ -83,6 +83,7 @@ internal fn notices_for(point: Str, changes: [Change], rules: Rules, end: Moment
   }
 
   generator.advance(end)
+  proof due_notices_are_in_order(point, changes, rules, end)
   generator.notices
 }
 

@@ -82,3 +82,11 @@ spec fn is_reset_owed(changes: [Change], rules: Rules, end: Moment) -> Bool {
   (every defect: Defect { not is_present(changes, defect, end) })
     and every change in changes { end - change.time >= rules.reset_time }
 }
+
+spec fn is_in_order_up_to(changes: [Change], end: Moment) -> Bool {
+  changes.sorted((a, b) => a.time < b.time) and every change in changes { change.time <= end }
+}
+
+internal spec fn is_in_time_order(notices: [Notice]) -> Bool {
+  notices.sorted((a, b) => a.time < b.time)
+}
