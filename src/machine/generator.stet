@@ -59,15 +59,7 @@ internal fn notices_for(point: Str, changes: [Change], rules: Rules, end: Moment
   claim every notice in result { notice.time <= end and is_justified(notice, changes, rules) }
   claim escalates_and_resets(result)
   claim is_in_time_order(result) and every notice in result { notice.point == point }
-
-  // Wherever a replay ends, it leaves no lasting defect unreported, and no clean link in alarm.
-  claim every defect: Defect {
-    if is_alarm_owed(changes, defect, rules, end) {
-      standing_priority(result, result.size) >= defect.priority
-    }
-  }
-
-  claim if is_reset_owed(changes, rules, end) { standing_priority(result, result.size) == 0 }
+  claim is_timely(result, changes, rules, end)
 
   start = changes.first()?.time else end
   var generator = Generator { point, rules, now: start, last_cleared: start }
@@ -84,6 +76,7 @@ internal fn notices_for(point: Str, changes: [Change], rules: Rules, end: Moment
 
   generator.advance(end)
   proof due_notices_are_in_order(point, changes, rules, end)
+  proof due_notices_are_timely(point, changes, rules, end)
   generator.notices
 }
 

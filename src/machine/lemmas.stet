@@ -130,3 +130,113 @@ proof fn due_notices_are_in_order(point: Str, changes: [Change], rules: Rules, e
   due_notices_are_in_order(point, changes[..changes.size - 1], rules, last.time)
   new_notices_follow_last_line(point, changes, rules, end)
 }
+
+proof fn alarms_by_moment(
+  standing: Int,
+  point: Str,
+  changes: [Change],
+  rules: Rules,
+  moment: Moment,
+  end: Moment,
+) {
+  require 0 <= standing <= 5 and moment <= end
+  claim sent_by(alarms_above(standing, point, changes, rules, end), moment)
+    == alarms_above(standing, point, changes, rules, moment)
+  decreases 5 - standing
+
+  if standing < 5 {
+    alarms_by_moment(standing + 1, point, changes, rules, moment, end)
+  }
+}
+
+// Ending a replay early only leaves out the later notices.
+proof fn ending_early_keeps_notices(
+  point: Str,
+  changes: [Change],
+  rules: Rules,
+  moment: Moment,
+  end: Moment,
+) {
+  require is_in_order_up_to(changes, end) and moment <= end
+  claim sent_by(due_notices(point, changes, rules, end), moment)
+    == due_notices(point, changes.filter(change => change.time <= moment), rules, moment)
+
+  last = changes.last() else return
+  before = changes[..changes.size - 1]
+  earlier = due_notices(point, before, rules, last.time)
+  standing = standing_priority(earlier, earlier.size)
+  added = newly_due(standing, point, changes, rules, end)
+  if moment < last.time {
+    ending_early_keeps_notices(point, before, rules, moment, last.time)
+    new_notices_follow_last_line(point, changes, rules, end)
+    prove sent_by(added, moment) == []
+  } else {
+    due_notices_are_in_order(point, before, rules, last.time)
+    alarms_by_moment(standing, point, changes, rules, moment, end)
+    prove changes.filter(change => change.time <= moment) == changes
+    prove sent_by(earlier, moment) == earlier
+    prove sent_by(added, moment) == newly_due(standing, point, changes, rules, moment)
+  }
+}
+
+// Once every line is in the past, the timers say what's present, and have all started.
+proof fn timers_match_presence(changes: [Change], moment: Moment) {
+  require every change in changes { change.time <= moment }
+  claim every defect: Defect {
+    match raised_at(changes, defect) {
+      some(since) => since <= moment and is_present(changes, defect, moment)
+      none => not is_present(changes, defect, moment)
+    }
+  }
+
+  claim if cleared_at(changes) is some(since) { since <= moment }
+
+  if changes.size > 0 { timers_match_presence(changes[..changes.size - 1], moment) }
+}
+
+// A defect that stays present, or a link that stays clean, has had its timer running since `start`.
+proof fn timers_cover_stretch(changes: [Change], start: Moment, moment: Moment) {
+  require start <= moment and changes.sorted((a, b) => a.time < b.time)
+
+  spec known = changes.filter(change => change.time <= moment)
+  claim every defect: Defect {
+    if stays_present(changes, defect, start, moment) {
+      raised_at(known, defect) is some(since) and since <= start
+    }
+  }
+
+  claim if stays_clean(changes, start, moment) {
+    (every defect: Defect { raised_at(known, defect) is none })
+      and (cleared_at(known) else start) <= start
+  }
+
+  last = changes.last() else return
+  before = changes[..changes.size - 1]
+  if last.time <= start {
+    prove known == changes
+    timers_match_presence(changes, start)
+  } else {
+    timers_cover_stretch(before, start, moment)
+    prove every defect: Defect {
+      is_present(changes, defect, start) == is_present(before, defect, start)
+    }
+
+    prove if stays_clean(changes, start, moment) { stays_clean(before, start, moment) }
+  }
+}
+
+proof fn due_notices_are_timely(point: Str, changes: [Change], rules: Rules, end: Moment) {
+  require is_in_order_up_to(changes, end)
+  claim is_timely(due_notices(point, changes, rules, end), changes, rules, end)
+
+  notices = due_notices(point, changes, rules, end)
+  prove every start: Moment {
+    every moment: Moment {
+      if start <= moment <= end { reports_stretch(notices, changes, rules, start, moment) }
+    }
+  } by {
+    ending_early_keeps_notices(point, changes, rules, moment, end)
+    leaves_nothing_owed(point, changes.filter(change => change.time <= moment), rules, moment)
+    timers_cover_stretch(changes, start, moment)
+  }
+}

@@ -68,19 +68,50 @@ spec fn escalates_and_resets(notices: [Notice]) -> Bool {
   }
 }
 
-// The defect is present at the end, and no line has mentioned it for the whole alarm time.
-spec fn is_alarm_owed(changes: [Change], defect: Defect, rules: Rules, end: Moment) -> Bool {
-  defect.priority >= rules.lowest_priority
-    and is_present(changes, defect, end)
-    and every change in changes {
-      change.defect != defect or end - change.time >= rules.alarm_time
-    }
+// The defect is present at `start`, and no line clears it from then until `moment`.
+spec fn stays_present(changes: [Change], defect: Defect, start: Moment, moment: Moment) -> Bool {
+  is_present(changes, defect, start) and every change in changes {
+    if change.defect == defect and start < change.time <= moment { change.action is :raised }
+  }
 }
 
-// No defect is present at the end, and there's been no line for the whole reset time.
-spec fn is_reset_owed(changes: [Change], rules: Rules, end: Moment) -> Bool {
-  (every defect: Defect { not is_present(changes, defect, end) })
-    and every change in changes { end - change.time >= rules.reset_time }
+// No defect is present at `start`, and no line raises one from then until `moment`.
+spec fn stays_clean(changes: [Change], start: Moment, moment: Moment) -> Bool {
+  is_clean(changes, start) and every change in changes {
+    if start < change.time <= moment { change.action is :cleared }
+  }
+}
+
+spec fn sent_by(notices: [Notice], moment: Moment) -> [Notice] {
+  notices.filter(notice => notice.time <= moment)
+}
+
+// By `moment`, a defect that has lasted since `start` has an alarm at least as high standing, and a
+// link that has been clean since then has none.
+spec fn reports_stretch(
+  notices: [Notice],
+  changes: [Change],
+  rules: Rules,
+  start: Moment,
+  moment: Moment,
+) -> Bool {
+  sent = sent_by(notices, moment)
+  standing = standing_priority(sent, sent.size)
+  is_reset_owed = moment - start >= rules.reset_time and stays_clean(changes, start, moment)
+  (standing == 0 or not is_reset_owed) and every defect: Defect {
+    if moment - start >= rules.alarm_time and stays_present(changes, defect, start, moment) {
+      standing >= defect.priority or defect.priority < rules.lowest_priority
+    }
+  }
+}
+
+// At no moment is a lasting defect unreported, or a clean link still in alarm.
+spec fn is_timely(notices: [Notice], changes: [Change], rules: Rules, end: Moment) -> Bool {
+  every start: Moment {
+    every moment: Moment {
+      if start <= moment <= end { reports_stretch(notices, changes, rules, start, moment) }
+    }
+  }
 }
 
 spec fn is_in_order_up_to(changes: [Change], end: Moment) -> Bool {
