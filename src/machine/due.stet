@@ -76,7 +76,7 @@ spec fn newly_due(
 }
 
 // Every notice that's due by `end`. A timer that runs out at the time of a line runs out first.
-internal spec fn due_notices(point: Str, changes: [Change], rules: Rules, end: Moment) -> [Notice] {
+spec fn due_notices(point: Str, changes: [Change], rules: Rules, end: Moment) -> [Notice] {
   last = changes.last() else return []
   earlier = due_notices(point, changes[..changes.size - 1], rules, last.time)
   earlier + newly_due(standing_priority(earlier, earlier.size), point, changes, rules, end)

@@ -55,11 +55,7 @@ type Generator {
 internal fn notices_for(point: Str, changes: [Change], rules: Rules, end: Moment) -> List<Notice> {
   proved require is_in_order_up_to(changes, end)
 
-  claim result == due_notices(point, changes, rules, end)
-  claim every notice in result { notice.time <= end and is_justified(notice, changes, rules) }
-  claim escalates_and_resets(result)
-  claim is_in_time_order(result) and every notice in result { notice.point == point }
-  claim is_timely(result, changes, rules, end)
+  claim keeps_the_rules(result, point, changes, rules, end)
 
   start = changes.first()?.time else end
   var generator = Generator { point, rules, now: start, last_cleared: start }

@@ -1,14 +1,27 @@
 // Replays the entries of many maintenance points, each through a state machine of its own.
 pub module
 
+part ordering
+
 import cfm { Change, Entry, Notice }
 import ./generator { Rules }
 
 // Returns every alarm and reset up to and including the time `end`, by time and then by point.
 // The entries may be in any order. Those that have the same time are replayed in the order given.
 pub fn replay(entries: [Entry], rules: Rules, end: Moment) -> List<Notice> {
+  // Each point is judged by its own lines alone, and its notices keep their order among the others.
+  claim every point: Text {
+    is_replay_of(point, notices_of(point, result), lines_of(point, entries, end), rules, end)
+  }
+
+  claim result.sorted((a, b) => is_mailed_before(a, b))
+
   var by_point = Map<Text, List<Change>>()
-  for entry in entries {
+  for at, entry in entries {
+    invariant every point: Text {
+      (by_point.get(point) else []) == lines_of(point, entries[..at], end)
+    }
+
     invariant every _, changes in by_point { changes.all(change => change.time <= end) }
 
     if entry.change.time <= end { by_point.get_or_insert(entry.point, []).push(entry.change) }
@@ -16,11 +29,59 @@ pub fn replay(entries: [Entry], rules: Rules, end: Moment) -> List<Notice> {
 
   var notices = List<Notice>()
   for point, changes in by_point {
+    invariant every notice in notices { by_point.has(notice.point) and not _rest.has(notice.point) }
+    invariant is_in_time_order_by_point(notices)
+    invariant every other, lines in by_point {
+      _rest.has(other) or is_replay_of(other, notices_of(other, notices), lines, rules, end)
+    }
+
     in_order = changes.sorted_by(change => change.time)
-    notices.append(generator.notices_for(point, in_order, rules, end))
+    own = generator.notices_for(point, in_order, rules, end)
+    prove is_replay_of(point, own, changes, rules, end)
+    proof adding_a_point(point, own, notices)
+    notices.append(own)
   }
+
+  prove every point: Text {
+    if not by_point.has(point) {
+      notices_of(point, notices) == [] and is_replay_of(point, [], [], rules, end)
+    }
+  }
+
+  spec unsorted = notices
 
   // The sort is stable, so an alarm stays ahead of a reset that has the same time.
   notices.sort_by(notice => (notice.time, notice.point[..]))
+  proof sort_keeps_each_point(notices, unsorted)
   notices
+}
+
+// Whether the notices keep the rules for these lines, taken in order of time and then as given.
+spec fn is_replay_of(
+  point: Str,
+  notices: [Notice],
+  lines: [Change],
+  rules: Rules,
+  end: Moment,
+) -> Bool {
+  any changes: List<Change> {
+    generator.is_in_order_up_to(changes, end)
+      and keeps_ties(changes, lines, (a, b) => a.time < b.time)
+      and generator.keeps_the_rules(notices, point, changes, rules, end)
+  }
+}
+
+// One point's changes up to `end`, in the order given.
+spec fn lines_of(point: Str, entries: [Entry], end: Moment) -> [Change] {
+  entries
+    .filter(entry => entry.point == point and entry.change.time <= end)
+    .map(entry => entry.change)
+}
+
+spec fn notices_of(point: Str, notices: [Notice]) -> [Notice] {
+  notices.filter(notice => notice.point == point)
+}
+
+spec fn is_mailed_before(a: Notice, b: Notice) -> Bool {
+  (a.time, a.point[..]) < (b.time, b.point[..])
 }

@@ -1,6 +1,31 @@
 // The terms that the state machine's claims use. They're about the log, and use none of its code.
 part of generator
 
+// All that's claimed of one point's notices. The first line says exactly what they are. The others
+// are worded apart from it, and rule out the harm that a slip in `due_notices` could let through.
+internal spec fn keeps_the_rules(
+  notices: [Notice],
+  point: Str,
+  changes: [Change],
+  rules: Rules,
+  end: Moment,
+) -> Bool {
+  opaque
+
+  claim if changes.is_empty() and notices.is_empty() { result }
+  claim if result {
+    is_in_time_order(notices) and every notice in notices { notice.point == point }
+  }
+
+  notices == due_notices(point, changes, rules, end)
+    and (every notice in notices {
+      notice.point == point and notice.time <= end and is_justified(notice, changes, rules)
+    })
+    and is_in_time_order(notices)
+    and escalates_and_resets(notices)
+    and is_timely(notices, changes, rules, end)
+}
+
 // A defect is present if the latest change to it, up to that moment, raised it.
 spec fn is_present(changes: [Change], defect: Defect, moment: Moment) -> Bool {
   last = changes.last() else return false
@@ -114,10 +139,8 @@ spec fn is_timely(notices: [Notice], changes: [Change], rules: Rules, end: Momen
   }
 }
 
-spec fn is_in_order_up_to(changes: [Change], end: Moment) -> Bool {
+internal spec fn is_in_order_up_to(changes: [Change], end: Moment) -> Bool {
   changes.sorted((a, b) => a.time < b.time) and every change in changes { change.time <= end }
 }
 
-internal spec fn is_in_time_order(notices: [Notice]) -> Bool {
-  notices.sorted((a, b) => a.time < b.time)
-}
+spec fn is_in_time_order(notices: [Notice]) -> Bool { notices.sorted((a, b) => a.time < b.time) }
