@@ -69,6 +69,18 @@ fn default_end(entries: [Entry], now: Moment) -> Moment {
 }
 
 fn replay_logs(options: Options) -> List<Notice> {
+  // The notices are the state machine's, under the rules that the options give.
+  claim if succeeds {
+    any machine.replay(_, _, _) returned notices { notices == result }
+  }
+
+  claim before machine.replay(_, given, end) {
+    given.alarm_time == options.alarm_time
+      and given.reset_time == options.reset_time
+      and given.lowest_priority == options.lowest_priority
+      and (options.until is none or options.until == end)
+  }
+
   var entries = List<Entry>()
   for log in options.logs { read_log(log, edit entries) }
 
@@ -107,7 +119,20 @@ fn unsent(notices: [Notice], skip: Size) -> [Notice] {
   notices[skip..]
 }
 
+spec fn all_were_accepted() -> Bool {
+  every Outbox.send(_) returned answer { answer is :accepted }
+}
+
 fn mail_notices(notices: [Notice], skip: Size) {
+  // The notices after the skipped ones go out in order, each only if all before it were accepted.
+  claim before Outbox.send(notice) {
+    all_were_accepted() and notices.get(skip + Outbox.send.calls.size) == notice
+  }
+
+  claim if succeeds or fails Failure(:output_lost(_)) {
+    all_were_accepted() and skip + Outbox.send.calls.size == notices.size
+  }
+
   var is_output_lost = false
   mailing.send_all(unsent(notices, skip), notice => {
     // After `| head`, Console.print would end the run without a word, with mail still to send.
@@ -132,6 +157,16 @@ fn run(options: Options) {
     replay_logs returned _ and read_log never failed and parsing.parse_line never failed
   }
 
+  // What's mailed is the whole replay, once, and a failure to mail it isn't hidden.
+  claim before mail_notices(notices, skip) {
+    skip == options.skip and any replay_logs(given) returned replayed {
+      identical(given, options) and replayed == notices
+    }
+  }
+
+  claim mail_notices.calls.size <= 1
+  claim if succeeds and not options.dry_run { mail_notices returned _ }
+
   claim never uses network except [mail_notices, RelayOutbox.close]
 
   if options.dry_run {
@@ -150,6 +185,8 @@ fn report_error(exit_code: u8, message: Str) -> u8 {
 }
 
 fn main() -> u8 {
+  claim if result == 0 { run never failed }
+
   options = cli.read<Options>("cfm-mailer") catch e { return cli.report(e) }
   run(options) catch failure {
     return match failure {
