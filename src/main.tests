@@ -97,6 +97,14 @@ test "lines that have the same time keep the order of their logs" with scenarios
   })
 }
 
+test "a line that appears twice is replayed twice" with scenarios {
+  with_tool(() => {
+    raised = "2020-01-05T08:00:00Z east lost-checks raised\n"
+    expect preview("-", input: raised + raised.replace("raised", "cleared") + raised)
+      == printed([first_alarm])
+  })
+}
+
 test "merges several logs by time" with scenarios {
   with_tool(() => {
     write_file("early.log", day_log.lines()[..5].join("\r\n"))
@@ -127,7 +135,8 @@ test "timers run on after the last line, but not into the future" with scenarios
 
 test "lines from a clock that's ahead still count" with scenarios {
   with_tool(() => {
-    expect preview("-", input: day_log.replace("2020", "9999")).stdout
+    log = day_log.replace("2020", "9999")
+    expect preview("-", input: each(log, log.lines().reversed().join("\n"))).stdout
       == (first_alarm + second_alarm).replace("2020", "9999")
   })
 }

@@ -13,6 +13,11 @@ test "skips blank lines and comments" {
   expect parse_line(['#', 0xff]) is none
 }
 
+test "a # inside a line doesn't make it a comment" {
+  expect parse_line("1970-01-01T00:01:30.5Z #1 lost-checks raised") == Entry { ..lost, point: "#1" }
+  expect parse_line("1970-01-01T00:01:30.5Z mep-1 lost-checks raised # why") fails :field_count
+}
+
 test "says what's wrong with a line" {
   expect parse_line([0xff]) fails :not_utf8
   expect parse_line("2027-01-05T08:00:00Z a lost-checks") fails :field_count
@@ -33,6 +38,19 @@ test "an entry that's written out reads back the same" (ms: u32, defect: Defect,
 test "a line that's cut short is refused" {
   line = "2027-01-05T08:00:00Z mep-1 lost-checks cleared"
   expect parse_line(line.bytes[..each(1..line.size)]) fails _
+}
+
+test "a defect or an action with one byte added or changed is refused" {
+  start = "2027-01-05T08:00:00Z mep-1 "
+  original = "{start}{each(Defect.all).label} {each(Action.all).name}"
+  for at in start.size..=original.size {
+    for byte in u8('!')..='~' {
+      expect parse_line(concat([original.bytes[..at], [byte], original.bytes[at..]])) fails _
+      if at < original.size and original[at] != byte {
+        expect parse_line(concat([original.bytes[..at], [byte], original.bytes[at + 1..]])) fails _
+      }
+    }
+  }
 }
 
 test "a damaged byte never puts a space or a control character in a name" (position: u8, byte: u8) {
