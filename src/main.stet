@@ -185,7 +185,8 @@ fn report_error(exit_code: u8, message: Str) -> u8 {
 }
 
 fn main() -> u8 {
-  claim if result == 0 { run never failed }
+  // Apart from --help and the like, it only exits with 0 after a run that succeeded.
+  claim if result == 0 { run never failed and (run returned _ or cli.read failed _) }
 
   options = cli.read<Options>("cfm-mailer") catch e { return cli.report(e) }
   run(options) catch failure {
