@@ -9,7 +9,8 @@
    higher alarm at once, and lets different defects add up to the alarm time between them.
 3. **What happens after the last line of the logs?** Here the defects are taken to stay as they are
    up to the present, so a link that went down and never came back does alarm. For logs that were cut
-   off at a known time, `--until` ends the replay there.
+   off at a known time, `--until` ends the replay there. A line that's dated after the present moves
+   the end for every point, so one wrong clock can run out another point's timer early.
 4. **Which defects are there, and what are their priorities?** The spec names three "and so on". This
    uses the five of IEEE 802.1Q, in its order, and its default alarm and reset times.
 
@@ -33,6 +34,10 @@ Each maintenance point is judged by itself.
 - Every point starts a run clear, with no alarm. Nothing is kept from one run to the next.
 - The lines' times decide their order, even within one log, to the microsecond. Lines that have the
   same time are replayed in the order given.
-- Points are told apart by their exact names, which can't hold spaces or control characters.
+- Points are told apart by their exact names, which can't hold ASCII spaces or control characters.
+- A log counts as damaged if it has a line that can't be parsed. Lost lines aren't noticed, and a
+  comment runs to the next line feed, whatever it holds.
 - Mail goes out by time, and then by the point's name. It goes to one address, and isn't retried.
 - `--skip` takes the engineer's word that the skipped mails were sent, so rule 4 rests on it.
+- A run that's stopped by a signal suggests no `--skip`. The lines that it printed are the mails that
+  were accepted, and the next may have gone too.

@@ -55,26 +55,44 @@ Give any number of logs, or `-` for standard input. Their lines are replayed tog
 time. They're held in memory, and a million lines take about 150 MB and under a second.
 
 ## What's proved, and what's tested
-Proved of the state machine, for any one point's changes in time order:
-- An alarm is for a defect of at least the lowest priority that was present for the whole alarm time.
+Proved of the replay, for any parsed lines in any order, any number of points, and any timers,
+including 0:
+- Each point is judged by its own lines alone, up to the end of the replay. They're taken in order of
+  time, and as given if they have the same time.
+- A point gets exactly the alarms and resets that its lines call for, each at its exact time. What
+  they call for is defined in src/machine/due.stet. The next four rules are proved as well, in their
+  own terms, as a check on that definition.
+- An alarm is for a defect of at least the lowest priority, which a line raised exactly the alarm time
+  before, and which was present in between.
 - Between two resets, each alarm has a higher priority than the one before.
-- A reset comes only straight after an alarm, and only when no defect was present for the whole reset
-  time.
-- If a defect of at least the lowest priority is present when the replay ends, and has had no line for
-  the alarm time, the last notice is an alarm of its priority or higher. If none is present, and the
-  point has had no line for the reset time, the last notice isn't an alarm.
+- Among a point's notices, a reset comes only straight after an alarm. It comes exactly the reset time
+  after a line that left the link clean, with no defect present in between.
+- At every moment of the replay, a defect of at least the lowest priority that has lasted the alarm
+  time has an alarm of its priority or higher standing, and a link that has been clean for the reset
+  time has none.
+- The notices are in order of time, and then of the point's name. Merging them leaves each point's in
+  their order, so a reset never gets ahead of its alarm.
 
 Proved of the mailing:
-- Notices are handed to the SMTP code in order, each once, and none after one that it didn't report as
-  accepted. Sending succeeds exactly when all were accepted.
+- What's handed to the SMTP code is that replay's notices, under the options' timers, lowest priority
+  and `--until`, less the first `--skip`. They go in order, each once, and none goes after one that the
+  SMTP code didn't report as accepted.
+- Except in a dry run, a run succeeds only if all of them were accepted. A run that fails doesn't exit
+  with 0.
 - Nothing is mailed in a dry run, or if the parser refused a line or a log couldn't be read.
 
+The proofs start at the parsed lines and options, and stop where a notice is handed to the SMTP code.
+They say nothing of a run that's killed or runs out of memory, and they believe `--skip`.
+
 Only tested:
-- That the whole list of notices is exactly right, against a model that counts the seconds. That
-  covers sorting the lines by point, merging the points' notices, ties, and the alarms and resets that
-  fall due before the end.
-- That an alarm's mail precedes its reset's, from the replay through to a mailer that can fail.
-- Parsing, the options, `--skip`, the exit codes, the mails' wording, and SMTP, TLS and sign-in, which
-  are tried against a relay on the loopback address.
+- Parsing, and that every line of every log reaches the replay.
+- The defects' names and priorities, reading the options, their defaults, and where a replay ends
+  without `--until`.
+- What's printed, which exit code a failure has, and the `--skip` that a failed run suggests.
+- That an alarm's mail reaches the relay before its reset's, across a failed run and a second one.
+- The mails' wording, and SMTP, TLS and sign-in, which are tried against a relay on the loopback
+  address.
+
+The replay is also tested against a model that counts the seconds.
 
 The code is in three layers, src/parsing, src/machine and src/mailing, which share only src/cfm.
