@@ -141,6 +141,26 @@ test "lines from a clock that's ahead still count" with scenarios {
   })
 }
 
+test "one point's wrong clock doesn't run out another's timers" with scenarios {
+  with_tool(() => {
+    now = Clock.now()
+    log = """
+      {now - 1h} north lost-checks raised
+      {now - 1m} north lost-checks cleared
+      {now - 1m} east lost-checks raised
+      {now + 1h} west mac-status cleared
+      """
+    expect preview("- --alarm-time 5m --reset-time 5m", input: log).stdout
+      == "{now - 55m} ALARM north: lost-checks (priority 3)\n"
+  })
+}
+
+test "a fault that's dated after the present isn't passed over in silence" with scenarios {
+  with_tool(() => {
+    expect preview("-", input: "{Clock.now() + 1h} west lost-checks raised") != printed([])
+  })
+}
+
 test "a log that's damaged or missing stops the run" with scenarios {
   with_tool(() => {
     write_file("bad.log", "# fine\n\n2020-01-05T08:00:00Z east lost-checks up\n")
