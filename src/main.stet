@@ -81,6 +81,13 @@ fn replay_logs(options: Options) -> List<Notice> {
       and (options.until is none or options.until == end)
   }
 
+  // Unless the engineer sets the end, nobody is told of a time that hasn't come.
+  claim if succeeds and options.until is none {
+    any Clock.now() returned now {
+      every notice in result { notice.time <= now }
+    }
+  }
+
   var entries = List<Entry>()
   for log in options.logs { read_log(log, edit entries) }
 

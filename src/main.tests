@@ -308,9 +308,9 @@ test "a failed mail is reported even when nobody reads the output" with scenario
 data Fault { is_east: Bool, defect: Defect, start: Seconds, length: Seconds }
 type Seconds = Int where 0 <= it <= 40
 
-fn entries_for(fault: Fault) -> List<Entry> {
+fn entries_for(fault: Fault, origin: Moment) -> List<Entry> {
   point = if fault.is_east { "east" } else { "west" }
-  raised = Change { time: Moment.from_seconds(fault.start), defect: fault.defect, action: :raised }
+  raised = Change { time: origin + fault.start * 1s, defect: fault.defect, action: :raised }
   cleared = Change { ..raised, time: raised.time + fault.length * 1s, action: :cleared }
   [Entry { point, change: raised }, Entry { point, change: cleared }]
 }
@@ -337,7 +337,8 @@ test "an alarm's mail always precedes the matching reset mail" (
     lowest_priority: 2,
   }
 
-  notices = machine.replay(faults.flat_map(entries_for), rules, Moment.from_seconds(1000))
+  entries = faults.flat_map(fault => entries_for(fault, Moment.epoch()))
+  notices = machine.replay(entries, rules, Moment.from_seconds(1000))
   for at in 0..notices.size {
     Outbox.send.answer_next(if at == failing_mail % notices.size { failure } else { :accepted })
   }
@@ -349,8 +350,9 @@ test "an alarm's mail always precedes the matching reset mail" (
   }
 }
 
-fn log_for(faults: [Fault]) -> Text {
-  faults.flat_map(entries_for)
+fn log_for(faults: [Fault], origin: Moment = Moment.epoch()) -> Text {
+  faults
+    .flat_map(fault => entries_for(fault, origin))
     .map(entry => {
       change = entry.change
       "{change.time} {entry.point} {change.defect.label} {change.action.name}\n"
@@ -401,5 +403,21 @@ test "the relay gets each alarm before its reset, across a failure and a second 
     expect send("{arguments} --skip {sent}").exit_code == 0
     expect has_alarm_before_each_reset(mailed_subjects())
     expect mailed_subjects() == due
+  })
+}
+
+// The present falls among the faults, half a second from any line or timer.
+test "a point's mail is the same with or without another point's lines" (
+  faults: Faults,
+  age: Seconds,
+  alarm_time: Seconds,
+  reset_time: Seconds,
+) with scenarios {
+  with_tool(() => {
+    origin = Clock.now() - age * 1s - 500ms
+    arguments = "- --alarm-time {alarm_time / 4}s --reset-time {reset_time / 4}s"
+    alone = preview(arguments, input: log_for(faults.filter(fault => fault.is_east), origin))
+    together = preview(arguments, input: log_for(faults, origin))
+    expect together.stdout.lines().filter(line => line.contains(" east: ")) == alone.stdout.lines()
   })
 }

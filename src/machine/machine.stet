@@ -15,6 +15,7 @@ pub fn replay(entries: [Entry], rules: Rules, end: Moment) -> List<Notice> {
   }
 
   claim result.sorted((a, b) => is_mailed_before(a, b))
+  claim every notice in result { notice.time <= end }
 
   var by_point = Map<Text, List<Change>>()
   for at, entry in entries {
@@ -31,6 +32,7 @@ pub fn replay(entries: [Entry], rules: Rules, end: Moment) -> List<Notice> {
   for point, changes in by_point {
     invariant every notice in notices { by_point.has(notice.point) and not _rest.has(notice.point) }
     invariant is_in_time_order_by_point(notices)
+    invariant every notice in notices { notice.time <= end }
     invariant every other, lines in by_point {
       _rest.has(other) or is_replay_of(other, notices_of(other, notices), lines, rules, end)
     }

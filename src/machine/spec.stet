@@ -14,7 +14,8 @@ internal spec fn keeps_the_rules(
 
   claim if changes.is_empty() and notices.is_empty() { result }
   claim if result {
-    is_in_time_order(notices) and every notice in notices { notice.point == point }
+    is_in_time_order(notices)
+      and every notice in notices { notice.point == point and notice.time <= end }
   }
 
   notices == due_notices(point, changes, rules, end)
