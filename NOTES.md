@@ -9,8 +9,8 @@
    higher alarm at once, and lets different defects add up to the alarm time between them.
 3. **What happens after the last line of the logs?** Here the defects are taken to stay as they are
    up to the present, so a link that went down and never came back does alarm. For logs that were cut
-   off at a known time, `--until` ends the replay there. A line that's dated after the present moves
-   the end for every point, so one wrong clock can run out another point's timer early.
+   off at a known time, `--until` ends the replay there. A line that's dated after the present is left
+   out with a warning, so a point whose clock is ahead gets its mail late.
 4. **Which defects are there, and what are their priorities?** The spec names three "and so on". This
    uses the five of IEEE 802.1Q, in its order, and its default alarm and reset times.
 
@@ -23,6 +23,7 @@ Each maintenance point is judged by itself.
 4. A reset is mailed only after its alarm was, and only once.
 5. No alarm or reset that's due is left out, and a run that couldn't mail one says so.
 6. A damaged log mails nothing.
+7. Unless `--until` says so, no timer runs past the present.
 
 ## Other rules
 - A timer that runs out at the very time of a line runs out first. So a defect that lasts exactly the

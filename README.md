@@ -24,7 +24,7 @@ its mail. With `SMTP=log`, as here, the whole mails are shown and not sent:
 | `--alarm-time 2.5s` | How long a defect has to last before it alarms |
 | `--reset-time 10s` | How long every defect has to stay clear before a reset |
 | `--lowest-priority 1` | Defects below this priority never alarm |
-| `--until TIME` | Ends the replay at that time, and ignores later lines. Without it, the replay ends at the present, or at the latest line if that's later |
+| `--until TIME` | Ends the replay at that time, and ignores later lines. Without it, the replay ends at the present |
 | `--skip N` | Leaves out the first N mails, which an earlier run with the same logs and options sent |
 | `--login` | Signs in to the relay with SMTP_LOGIN, which holds `USER:PASSWORD@HOST` |
 | `--no-tls` | For a relay on this machine. Any other needs TLS, and SSL_CERT_FILE can name your own certificate authority |
@@ -36,6 +36,10 @@ same logs without `--skip` mails everything again.
 It exits with 1 for a damaged log, 2 for a wrong option or setting or a log that can't be read, and 3
 for a mail that wasn't accepted. Mailing goes on if the lines can't be printed, as after `| head`, and
 it then exits with 4 once every mail is sent.
+
+Without `--until`, a line that's dated after the present is left out, with a warning. The run mails
+what's due, and exits with 5. To replay a log whose clock is ahead, give it a run of its own with
+`--until`.
 
 ## The logs
 Each line has a time with its zone (RFC 3339), a maintenance point, a defect, and `raised` or
@@ -77,6 +81,7 @@ Proved of the mailing:
 - What's handed to the SMTP code is that replay's notices, under the options' timers, lowest priority
   and `--until`, less the first `--skip`. They go in order, each once, and none goes after one that the
   SMTP code didn't report as accepted.
+- Without `--until`, the replay ends at this machine's present time, and no notice is dated after it.
 - Except in a dry run, a run succeeds only if all of them were accepted. A run that fails doesn't exit
   with 0.
 - Nothing is mailed in a dry run, or if the parser refused a line or a log couldn't be read.
@@ -86,8 +91,7 @@ They say nothing of a run that's killed or runs out of memory, and they believe 
 
 Only tested:
 - Parsing, and that every line of every log reaches the replay.
-- The defects' names and priorities, reading the options, their defaults, and where a replay ends
-  without `--until`.
+- The defects' names and priorities, reading the options, and their defaults.
 - What's printed, which exit code a failure has, and the `--skip` that a failed run suggests.
 - That an alarm's mail reaches the relay before its reset's, across a failed run and a second one.
 - The mails' wording, and SMTP, TLS and sign-in, which are tried against a relay on the loopback

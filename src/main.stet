@@ -60,31 +60,36 @@ fn read_log(log: cli.FileOrDash, edit entries: List<Entry>) {
   }
 }
 
-// A log has a line for every change, so a defect that it leaves raised has lasted until now. The
-// clock that wrote the log may be ahead of ours, and its lines still count.
-fn default_end(entries: [Entry], now: Moment) -> Moment {
-  var end = now
-  for entry in entries { end = max(end, entry.change.time) }
-  end
+// Warns of the lines that are dated after `now`, and returns whether there are any.
+fn warn_of_future_lines(entries: [Entry], now: Moment) -> Bool {
+  count = entries.count(entry => entry.change.time > now)
+  first = entries.first_where(entry => entry.change.time > now) else return false
+  print_message(
+    "left out {count.with_noun("line", "lines")} dated after the present. "
+      + "Check the clock of {first.point}, which wrote {first.change.time}"
+  )
+  true
 }
 
-fn replay_logs(options: Options) -> List<Notice> {
+data Replay { notices: List<Notice>, has_future_lines: Bool }
+
+fn replay_logs(options: Options) -> Replay {
   // The notices are the state machine's, under the rules that the options give.
   claim if succeeds {
-    any machine.replay(_, _, _) returned notices { notices == result }
+    any machine.replay(_, _, _) returned notices { notices == result.notices }
   }
 
   claim before machine.replay(_, given, end) {
     given.alarm_time == options.alarm_time
       and given.reset_time == options.reset_time
       and given.lowest_priority == options.lowest_priority
-      and (options.until is none or options.until == end)
+      and (options.until == end or (options.until is none and Clock.now() returned end))
   }
 
   // Unless the engineer sets the end, nobody is told of a time that hasn't come.
   claim if succeeds and options.until is none {
     any Clock.now() returned now {
-      every notice in result { notice.time <= now }
+      every notice in result.notices { notice.time <= now }
     }
   }
 
@@ -97,7 +102,10 @@ fn replay_logs(options: Options) -> List<Notice> {
     lowest_priority: options.lowest_priority,
   }
 
-  machine.replay(entries, rules, options.until else default_end(entries, Clock.now()))
+  // A log has a line for every change, so a defect that it leaves raised has lasted until now.
+  end = options.until else Clock.now()
+  has_future_lines = options.until is none and warn_of_future_lines(entries, end)
+  Replay { notices: machine.replay(entries, rules, end), has_future_lines }
 }
 
 fn output_line(notice: Notice) -> Text { "{notice.time} {notice.summary()}" }
@@ -156,7 +164,7 @@ fn mail_notices(notices: [Notice], skip: Size) {
   }
 }
 
-fn run(options: Options) {
+fn run(options: Options) -> Replay {
   claim if options.dry_run { mail_notices never called }
 
   // Nothing is mailed until every log has been read to its end without a fault.
@@ -167,7 +175,7 @@ fn run(options: Options) {
   // What's mailed is the whole replay, once, and a failure to mail it isn't hidden.
   claim before mail_notices(notices, skip) {
     skip == options.skip and any replay_logs(given) returned replayed {
-      identical(given, options) and replayed == notices
+      identical(given, options) and replayed.notices == notices
     }
   }
 
@@ -177,18 +185,23 @@ fn run(options: Options) {
   claim never uses network except [mail_notices, RelayOutbox.close]
 
   if options.dry_run {
-    for notice in unsent(replay_logs(options), options.skip) { Console.print(output_line(notice)) }
-    return
+    replay = replay_logs(options)
+    for notice in unsent(replay.notices, options.skip) { Console.print(output_line(notice)) }
+    return replay
   }
 
   var outbox = open_outbox(options)
-  notices = replay_logs(options)
-  with Outbox = edit outbox { mail_notices(notices, options.skip) }
+  replay = replay_logs(options)
+  with Outbox = edit outbox { mail_notices(replay.notices, options.skip) }
   outbox.close()
+  replay
 }
 
+fn print_message(message: Str) { Log.line("cfm-mailer: {system.unquoted_line(message)}") }
+
 fn report_error(exit_code: u8, message: Str) -> u8 {
-  io.report(exit_code, "cfm-mailer: {system.unquoted_line(message)}")
+  print_message(message)
+  exit_code
 }
 
 fn main() -> u8 {
@@ -196,7 +209,7 @@ fn main() -> u8 {
   claim if result == 0 { run never failed and (run returned _ or cli.read failed _) }
 
   options = cli.read<Options>("cfm-mailer") catch e { return cli.report(e) }
-  run(options) catch failure {
+  replay = run(options) catch failure {
     return match failure {
       :damaged_log(message) => report_error(1, message)
       :unreadable_log(message) | :bad_setting(message) => report_error(2, message)
@@ -205,5 +218,5 @@ fn main() -> u8 {
     }
   }
 
-  0
+  if replay.has_future_lines { 5 } else { 0 }
 }

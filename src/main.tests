@@ -133,11 +133,12 @@ test "timers run on after the last line, but not into the future" with scenarios
   })
 }
 
-test "lines from a clock that's ahead still count" with scenarios {
+test "--until replays lines from a clock that's ahead" with scenarios {
   with_tool(() => {
     log = day_log.replace("2020", "9999")
-    expect preview("-", input: each(log, log.lines().reversed().join("\n"))).stdout
-      == (first_alarm + second_alarm).replace("2020", "9999")
+    input = each(log, log.lines().reversed().join("\n"))
+    expect preview("- --until 9999-01-05T08:05:04Z", input: input)
+      == printed([(first_alarm + second_alarm).replace("2020", "9999")])
   })
 }
 
@@ -157,7 +158,10 @@ test "one point's wrong clock doesn't run out another's timers" with scenarios {
 
 test "a fault that's dated after the present isn't passed over in silence" with scenarios {
   with_tool(() => {
-    expect preview("-", input: "{Clock.now() + 1h} west lost-checks raised") != printed([])
+    time = Clock.now() + 1h
+    advice = "Check the clock of west, which wrote {time}"
+    expect preview("-", input: "{time} west lost-checks raised")
+      == failed(5, "left out 1 line dated after the present. {advice}")
   })
 }
 
@@ -216,6 +220,16 @@ test "a dry run, a damaged log and a missing log mail nothing" with scenarios {
     expect send("bad.log").exit_code == 1
     expect send("day.log gone.log").exit_code == 2
     expect mailed_subjects() == []
+  })
+}
+
+test "lines that are dated after the present hold up no other mail" with scenarios {
+  with_tool(() => {
+    write_file("ahead.log", day_log.replace("2020", "9999").replace("east", "north"))
+    result = send("day.log ahead.log")
+    expect mailed_subjects() == day_subjects
+    expect result.exit_code == 5
+    expect result.stderr.starts_with("cfm-mailer: left out 6 lines dated after the present")
   })
 }
 
