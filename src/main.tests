@@ -174,6 +174,12 @@ test "a log that's damaged or missing stops the run" with scenarios {
   })
 }
 
+test "a comment doesn't hide a log whose lines end in CR alone" with scenarios {
+  with_tool(() => {
+    expect preview("-", input: day_log.replace("\n", "\r")).exit_code == 1
+  })
+}
+
 test "a wrong command line is refused" with scenarios {
   with_tool(() => {
     result = preview(
