@@ -441,3 +441,37 @@ test "a point's mail is the same with or without another point's lines" (
     expect together.stdout.lines().filter(line => line.contains(" east: ")) == alone.stdout.lines()
   })
 }
+
+// Every line end that Unicode knows. Only the first two are the log format's.
+table LineEnd         | characters: Str {
+  lf                  | "\n"
+  cr_lf               | "\r\n"
+  cr                  | "\r"
+  vertical_tab        | "\u{b}"
+  form_feed           | "\u{c}"
+  next_line           | "\u{85}"
+  line_separator      | "\u{2028}"
+  paragraph_separator | "\u{2029}"
+}
+
+// Each fault is at a point of its own, so a line that's lost is an alarm that's missing.
+data LogRow { is_fault: Bool, end: LineEnd }
+
+test "however its lines end, a log is read in full or refused" (rows: List<LogRow>) with scenarios {
+  with_tool(() => {
+    var log = "", alarms = ""
+    for at, row in rows {
+      point = "mep-{at.zero_pad(6)}"
+      log.add(if row.is_fault { "2020-01-05T08:00:00Z {point} lost-checks raised" } else { "# ø" })
+      log.add(row.end.characters)
+      if row.is_fault { alarms.add(first_alarm.replace("east", point)) }
+    }
+
+    result = preview("-", input: log)
+    if result.exit_code == 1 {
+      expect result.stdout == "" and rows.any(row => row.end is not :lf | :cr_lf)
+    } else {
+      expect result == printed([alarms])
+    }
+  })
+}
