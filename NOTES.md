@@ -36,8 +36,8 @@ Each maintenance point is judged by itself.
 - The lines' times decide their order, even within one log, to the microsecond. Lines that have the
   same time are replayed in the order given.
 - Points are told apart by their exact names, which can't hold ASCII spaces or control characters.
-- A log counts as damaged if it has a line that can't be parsed. Lost lines aren't noticed, and a
-  comment runs to the next line feed, whatever it holds.
+- A log counts as damaged if it has a line that can't be parsed. Lost lines aren't noticed.
+- A comment needn't be UTF-8, but one that holds another kind of line end, such as a lone CR, is damage.
 - Mail goes out by time, and then by the point's name. It goes to one address, and isn't retried.
 - `--skip` takes the engineer's word that the skipped mails were sent, so rule 4 rests on it.
 - A run that's stopped by a signal suggests no `--skip`. The lines that it printed are the mails that

@@ -44,6 +44,7 @@ what's due, and exits with 5. To replay a log whose clock is ahead, give it a ru
 ## The logs
 Each line has a time with its zone (RFC 3339), a maintenance point, a defect, and `raised` or
 `cleared`, with spaces or tabs between them. Blank lines and lines that start with `#` are skipped.
+Lines end with LF or CR LF.
 
     2026-01-05T08:00:00Z oslo-bergen/12 lost-checks raised
 

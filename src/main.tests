@@ -176,7 +176,8 @@ test "a log that's damaged or missing stops the run" with scenarios {
 
 test "a comment doesn't hide a log whose lines end in CR alone" with scenarios {
   with_tool(() => {
-    expect preview("-", input: day_log.replace("\n", "\r")).exit_code == 1
+    expect preview("-", input: day_log.replace("\n", "\r"))
+      == failed(1, "-:1: expected each line to end with LF or CR LF")
   })
 }
 

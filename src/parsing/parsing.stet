@@ -6,10 +6,18 @@ pub module
 import cfm { Action, Change, Defect, Entry }
 import time
 
-pub type Problem = not_utf8 | field_count | bad_time | bad_point | unknown_defect | unknown_action
+pub type Problem =
+  | bad_line_end
+  | not_utf8
+  | field_count
+  | bad_time
+  | bad_point
+  | unknown_defect
+  | unknown_action
 
 pub fn Problem.message(self) -> Text {
   match self {
+    :bad_line_end => "expected each line to end with LF or CR LF"
     :not_utf8 => "the line isn't UTF-8"
     :field_count => "expected four fields: a time, a point, a defect, and raised or cleared"
     :bad_time => "expected a time with its zone, such as 2027-01-05T08:00:00Z"
@@ -19,10 +27,20 @@ pub fn Problem.message(self) -> Text {
   }
 }
 
+fn is_line_end(char: Char) -> Bool {
+  char is '\n' | '\u{b}' | '\u{c}' | '\r' | '\u{85}' | '\u{2028}' | '\u{2029}'
+}
+
 // Returns none for a blank line or a comment.
 pub fn parse_line(line: [u8]) -> Entry? fails Problem {
   content = line.trim()
-  if content.is_empty() or content.starts_with("#") { return none }
+  if content.is_empty() { return none }
+
+  if content.starts_with("#") {
+    // If the log ends its lines some other way, this comment holds the lines after it too.
+    if content.utf8_lossy().chars.any(is_line_end) { fail Problem.bad_line_end }
+    return none
+  }
 
   text = content.utf8() else fail Problem.not_utf8
   [time_text, point, label, action_name] = text.words().list() else fail Problem.field_count
