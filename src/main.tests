@@ -301,6 +301,22 @@ test "a run stops where the relay fails, and can go on from there" with scenario
   })
 }
 
+test "Ctrl-C during a mail is reported, with the way to go on" with scenarios {
+  with_tool(() => {
+    set_peer("smtp", :slow(10s))
+    process = start_command("--from cfm@example.net --to ops@example.net day.log")
+    expect becomes_true(1m, () => mailed_subjects().size == 1)
+    set_peer("smtp", :stall)
+    expect becomes_true(1m, () => mailed_subjects().size == 2)
+    process.signal(:int)
+    expect process.wait_for_exit(1m) == 130
+    expect process.stdout() == first_alarm
+    problem = "mail 2 of 3 may not have been sent: sending was interrupted"
+    expect process.stderr()
+      == "cfm-mailer: {problem}. To go on from that mail, run again with --skip 1\n"
+  })
+}
+
 test "mailing goes on when nobody reads the output" with scenarios {
   with_tool(() => {
     set_peer("smtp", :slow(10s))
