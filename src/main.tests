@@ -1,5 +1,7 @@
 // These tests run the real main on a simulated machine.
 import cfm { Change, Defect }
+import tasks
+import unix
 import server/scenarios {
   Checkpoint, CommandResult, PeerResponse, becomes_true, start_command, mail_relay_address,
   run_command, set_peer, write_file,
@@ -314,6 +316,31 @@ test "Ctrl-C during a mail is reported, with the way to go on" with scenarios {
     problem = "mail 2 of 3 may not have been sent: sending was interrupted"
     expect process.stderr()
       == "cfm-mailer: {problem}. To go on from that mail, run again with --skip 1\n"
+  })
+}
+
+// Each mail takes ten seconds, so the signal may come during any of them.
+type Tenths = Int where 1 <= it <= 300
+
+test "whenever a run is asked to stop, its advice gets the rest mailed" (delay: Tenths)
+    with scenarios {
+  with_tool(() => {
+    set_peer("smtp", :slow(10s))
+    process = start_command("--from cfm@example.net --to ops@example.net day.log")
+    expect process.wait_for_exit(delay * 100ms) is none
+    signal: unix.SignalKind = each(:int, :term, :hup)
+    process.signal(signal)
+    expect process.wait_for_exit(1m) == Int(signal.exit_code())
+
+    advice = process.stderr().trim_end().cut_text("run again with --skip ").1
+    skip = (advice else "").to_int() else panic("the run suggested no --skip")
+    _ = tasks.sleep(1m)  // The relay finishes any mail that it has taken.
+    arrived = mailed_subjects()
+    is_in_doubt = process.stderr().contains("may not have been sent")
+    expect arrived == day_subjects[..skip] or (is_in_doubt and arrived == day_subjects[..skip + 1])
+
+    expect send("day.log --skip {skip}").exit_code == 0
+    expect mailed_subjects() == arrived + day_subjects[skip..]
   })
 }
 
