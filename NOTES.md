@@ -40,5 +40,6 @@ Each maintenance point is judged by itself.
 - A comment needn't be UTF-8, but one that holds another kind of line end, such as a lone CR, is damage.
 - Mail goes out by time, and then by the point's name. It goes to one address, and isn't retried.
 - `--skip` takes the engineer's word that the skipped mails were sent, so rule 4 rests on it.
-- A run that's stopped by a signal suggests no `--skip`. The lines that it printed are the mails that
-  were accepted, and the next may have gone too.
+- SIGINT, SIGTERM or SIGHUP during mailing fails the mail that's being sent, and the run then ends by
+  that signal. SIGKILL leaves no message: the lines that were printed are the mails that were accepted,
+  and the next may have gone too.

@@ -29,9 +29,9 @@ its mail. With `SMTP=log`, as here, the whole mails are shown and not sent:
 | `--login` | Signs in to the relay with SMTP_LOGIN, which holds `USER:PASSWORD@HOST` |
 | `--no-tls` | For a relay on this machine. Any other needs TLS, and SSL_CERT_FILE can name your own certificate authority |
 
-The first mail that isn't accepted stops the run, and the message gives the `--skip` to go on with.
-If it says that the mail "may not have been sent", going on can deliver that one twice. Replaying the
-same logs without `--skip` mails everything again.
+The first mail that isn't accepted stops the run, as does Ctrl-C, and the message gives the `--skip`
+to go on with. If it says that the mail "may not have been sent", going on can deliver that one twice.
+Replaying the same logs without `--skip` mails everything again.
 
 It exits with 1 for a damaged log, 2 for a wrong option or setting or a log that can't be read, and 3
 for a mail that wasn't accepted. Mailing goes on if the lines can't be printed, as after `| head`, and

@@ -6,6 +6,7 @@ import machine
 import mailing { Outbox }
 import parsing
 import smtp
+import sockets
 import system
 import machine/generator { Rules, Timer }
 import mailing/relay { RelayOutbox }
@@ -192,7 +193,16 @@ fn run(options: Options) -> Replay {
 
   var outbox = open_outbox(options)
   replay = replay_logs(options)
-  with Outbox = edit outbox { mail_notices(replay.notices, options.skip) }
+
+  // A signal fails the mail that's being sent, so the run says how to go on before it ends.
+  with Outbox = edit outbox {
+    _ = sockets.until_signal(
+      [:int, :term, :hup],
+      5s,
+      () => mail_notices(replay.notices, options.skip),
+    )
+  }
+
   outbox.close()
   replay
 }

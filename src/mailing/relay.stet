@@ -3,6 +3,7 @@ pub module
 
 import cfm { Notice }
 import smtp
+import tasks
 import server/mail
 import ./mailing { Outbox }
 import ./message
@@ -54,6 +55,7 @@ pub RelayOutbox is Outbox {
 }
 
 fn explain(receipt: mail.Receipt) -> Text {
+  if receipt.code == 0 and tasks.is_canceled() { return "sending was interrupted" }
   if receipt.connect_error is some(why) { return "couldn't connect to the relay: {why}" }
 
   // The relay answered our hello, and it was we who gave up.
