@@ -90,6 +90,16 @@ test "times count to the microsecond" with scenarios {
   })
 }
 
+test "a blip across the end of a leap second doesn't alarm" with scenarios {
+  with_tool(() => {
+    log = """
+      2016-12-31T23:59:60.9Z east lost-checks raised
+      2017-01-01T00:00:00.1Z east lost-checks cleared
+      """
+    expect preview("-", input: log) == printed([])
+  })
+}
+
 test "lines that have the same time keep the order of their logs" with scenarios {
   with_tool(() => {
     write_file("raised.log", "2020-01-05T08:00:00Z east lost-checks raised")
