@@ -59,3 +59,26 @@ test "a damaged byte never puts a space or a control character in a name" (posit
   parsed = parse_line(line) catch _ { return }
   if parsed is some(entry) { expect entry.point.bytes.all(each => '!' <= each <= '~') }
 }
+
+type Tenths = Int where 0 <= it <= 39
+
+// The time that's read from a line which was written that long after 23:59:58 UTC, on a night with
+// a leap second, by a clock that's `zone` hours ahead.
+fn read_time(elapsed: Tenths, zone: Int) -> Moment {
+  second = ["59:58", "59:59", "59:60", "00:00"][elapsed / 10]
+  hour = if elapsed < 30 { 23 + zone } else { 24 + zone }
+  date = if hour < 24 { "2016-12-31" } else { "2017-01-01" }
+  text = "{date}T{(hour % 24).zero_pad(2)}:{second}.{elapsed % 10}+{zone.zero_pad(2)}:00"
+  entry = parse_line("{text} mep-1 lost-checks raised") else panic("the line was skipped")
+  entry.change.time
+}
+
+test "around a leap second, lines keep their order, and lose at most that second" (
+  one: Tenths,
+  other: Tenths,
+) {
+  (earlier, later) = (min(one, other), max(one, other))
+  passed = (later - earlier) * 100ms
+  counted = read_time(later, zone: each(0, 1)) - read_time(earlier, zone: each(0, 1))
+  expect max(0s, passed - 1s) <= counted <= passed
+}
