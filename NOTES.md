@@ -35,6 +35,7 @@ Each maintenance point is judged by itself.
 - Every point starts a run clear, with no alarm. Nothing is kept from one run to the next.
 - The lines' times decide their order, even within one log, to the microsecond. Lines that have the
   same time are replayed in the order given.
+- A leap second doesn't count toward a timer. Its lines all have the time of the second after it.
 - Points are told apart by their exact names, which can't hold ASCII spaces or control characters.
 - A log counts as damaged if it has a line that can't be parsed. Lost lines aren't noticed.
 - A comment needn't be UTF-8, but one that holds another kind of line end, such as a lone CR, is damage.

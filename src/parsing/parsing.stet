@@ -31,6 +31,14 @@ fn is_line_end(char: Char) -> Bool {
   char is '\n' | '\u{b}' | '\u{c}' | '\r' | '\u{85}' | '\u{2028}' | '\u{2029}'
 }
 
+// Time stands still during a leap second. `time.parse` alone reads 23:59:60.9 as 00:00:00.9, which
+// is after lines that were written later.
+fn parse_time(text: Str) -> Moment? {
+  moment = try time.parse(text)
+  is_leap_second = text.slice(17, 19) == "60"  // the SS of YYYY-MM-DDTHH:MM:SS
+  if is_leap_second { moment - moment.micros().floor_mod(1_000_000) * 1us } else { moment }
+}
+
 // Returns none for a blank line or a comment.
 pub fn parse_line(line: [u8]) -> Entry? fails Problem {
   content = line.trim()
@@ -44,7 +52,7 @@ pub fn parse_line(line: [u8]) -> Entry? fails Problem {
 
   text = content.utf8() else fail Problem.not_utf8
   [time_text, point, label, action_name] = text.words().list() else fail Problem.field_count
-  moment = time.parse(time_text) else fail Problem.bad_time
+  moment = parse_time(time_text) else fail Problem.bad_time
 
   // The name goes into mail subjects and onto the terminal.
   if point.chars.any(char => char.is_unsafe_to_print()) { fail Problem.bad_point }
