@@ -8,11 +8,19 @@
    own timer, since the spec says "a defect has lasted the whole alarm time". IEEE 802.1Q sends the
    higher alarm at once, and lets different defects add up to the alarm time between them.
 3. **What happens after the last line of the logs?** Here the defects are taken to stay as they are
-   up to the present, so a link that went down and never came back does alarm. For logs that were cut
-   off at a known time, `--until` ends the replay there. A line that's dated after the present is left
-   out with a warning, so a point whose clock is ahead gets its mail late.
+   up to the present, so a link that went down and never came back does alarm. So does a blip that's
+   raised at 23:59:59 and cleared in the next day's log, unless `--until` ends the replay at midnight.
 4. **Which defects are there, and what are their priorities?** The spec names three "and so on". This
    uses the five of IEEE 802.1Q, in its order, and its default alarm and reset times.
+5. **Should an alarm carry over to the next day's run?** Here every point starts a run clear, with no
+   alarm. So a fault that's alarmed from Monday's log and cleared in Tuesday's gets no reset, unless the
+   two are replayed together, with `--skip` for Monday's mails. The alternative is a file of state.
+6. **What about times that haven't come?** Here a line that's dated after the present is left out with
+   a warning, so a point whose clock is ahead gets no mail for it in that run. A future `--until` is
+   believed, and can run out any point's timer early. The alternative is to refuse either.
+7. **Should the tool notice lost lines?** The format has no counter or end mark, so it can't. A log
+   that's cut at a line's end reads as whole. So do two logs that are joined by `cat`, if the first ends
+   in a comment with no line feed, which then hides the second's first line.
 
 ## Rules that must always hold
 Each maintenance point is judged by itself.
@@ -32,12 +40,11 @@ Each maintenance point is judged by itself.
   time of 0, each line alarms as it's read.
 - Raising a defect that's already raised, or clearing one that's already clear, changes nothing.
 - Clearing a defect and raising it again starts its timer again, even if both lines have one time.
-- Every point starts a run clear, with no alarm. Nothing is kept from one run to the next.
 - The lines' times decide their order, even within one log, to the microsecond. Lines that have the
   same time are replayed in the order given.
 - A leap second doesn't count toward a timer. Its lines all have the time of the second after it.
 - Points are told apart by their exact names, which can't hold ASCII spaces or control characters.
-- A log counts as damaged if it has a line that can't be parsed. Lost lines aren't noticed.
+- A log counts as damaged if it has a line that can't be parsed.
 - A comment needn't be UTF-8, but one that holds another kind of line end, such as a lone CR, is damage.
 - Mail goes out by time, and then by the point's name. It goes to one address, and isn't retried.
 - `--skip` takes the engineer's word that the skipped mails were sent, so rule 4 rests on it.

@@ -35,11 +35,15 @@ Replaying the same logs without `--skip` mails everything again.
 
 It exits with 1 for a damaged log, 2 for a wrong option or setting or a log that can't be read, and 3
 for a mail that wasn't accepted. Mailing goes on if the lines can't be printed, as after `| head`, and
-it then exits with 4 once every mail is sent.
+it then exits with 4 once every mail is sent. A dry run just stops there, with 141 for a closed pipe and
+otherwise 101.
 
 Without `--until`, a line that's dated after the present is left out, with a warning. The run mails
-what's due, and exits with 5. To replay a log whose clock is ahead, give it a run of its own with
-`--until`.
+what's due, and exits with 5. A later `--until` takes such lines in, but it also runs every point's
+timers on to that time.
+
+Nothing is kept from one run to the next, so a reset is only mailed if the logs that are given also
+hold the fault that it ends.
 
 ## The logs
 Each line has a time with its zone (RFC 3339), a maintenance point, a defect, and `raised` or
@@ -93,7 +97,8 @@ They say nothing of a run that's killed or runs out of memory, and they believe 
 Only tested:
 - Parsing, and that every line of every log reaches the replay.
 - The defects' names and priorities, reading the options, and their defaults.
-- What's printed, which exit code a failure has, and the `--skip` that a failed run suggests.
+- What's printed, the warning about lines that are dated after the present, which exit code a failure
+  has, and the `--skip` that a failed or interrupted run suggests.
 - That an alarm's mail reaches the relay before its reset's, across a failed run and a second one.
 - The mails' wording, and SMTP, TLS and sign-in, which are tried against a relay on the loopback
   address.
