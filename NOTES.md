@@ -1,39 +1,37 @@
 # Notes
 
 ## Open questions about the spec
-1. **Does a defect below the lowest priority hold off a reset?** Here it does, since the spec says
-   "every defect". IEEE 802.1Q ignores such a defect. It matters: while a minor defect stays raised,
-   the point doesn't reset, so a serious defect that clears and comes back isn't alarmed again.
-2. **Does a second, higher alarm wait for the alarm time too?** Here it does, and each defect has its
-   own timer, since the spec says "a defect has lasted the whole alarm time". IEEE 802.1Q sends the
-   higher alarm at once, and lets different defects add up to the alarm time between them.
-3. **What happens after the last line of the logs?** Here the defects are taken to stay as they are
-   up to the present, so a link that went down and never came back does alarm. So does a blip that's
-   raised at 23:59:59 and cleared in the next day's log, unless `--until` ends the replay at midnight.
-4. **Which defects are there, and what are their priorities?** The spec names three "and so on". This
-   uses the five of IEEE 802.1Q, in its order, and its default alarm and reset times.
-5. **Should an alarm carry over to the next day's run?** Here every point starts a run clear, with no
-   alarm. So a fault that's alarmed from Monday's log and cleared in Tuesday's gets no reset, unless the
-   two are replayed together, with `--skip` for Monday's mails. The alternative is a file of state.
-6. **What about times that haven't come?** Here a line that's dated after the present is left out with
-   a warning, so a point whose clock is ahead gets no mail for it in that run. A future `--until` is
-   believed, and can run out any point's timer early. The alternative is to refuse either.
-7. **Should the tool notice lost lines?** The format has no counter or end mark, so it can't. A log
-   that's cut at a line's end reads as whole. So do two logs that are joined by `cat`, if the first ends
-   in a comment with no line feed, which then hides the second's first line.
+None.
 
 ## Rules that must always hold
-Each maintenance point is judged by itself.
+Each maintenance point is judged by itself. With `--state`, these hold across runs. A notice is then
+judged by the lines that had been taken when it was produced, and by that run's settings.
 1. Nobody gets an alarm for a defect that didn't last the whole alarm time, or that's below the lowest
    priority.
 2. Between two resets, each alarm has a higher priority than all those before it.
 3. Nobody is told that a link is clean until every defect has stayed clear for the whole reset time.
-4. A reset is mailed only after its alarm was, and only once.
+4. A reset is mailed only after its alarm was, even across runs, and only once.
 5. No alarm or reset that's due is left out, and a run that couldn't mail one says so.
-6. A damaged log mails nothing.
-7. Unless `--until` says so, no timer runs past the present.
+6. A damaged log mails nothing, not even the mails that are waiting.
+7. Unless `--until` says so, no timer runs past the present. With `--state`, it can't say so.
+8. With one state file and the same settings, however the logs are split among runs, oldest first, each
+   point gets the same mails as from one replay. That's provided that no run ends after a line that's
+   still to come, and no split separates lines of one time.
+9. With a state file, however often a run is repeated, fails or is killed, no due mail is lost, and none
+   that's recorded as sent goes again. Only a mail whose acceptance was in doubt may go twice.
+10. A run that's refused mails nothing, and leaves the state file as it was.
 
 ## Other rules
+- The defects, their order and the default timers are those of IEEE 802.1Q.
+- A defect below the lowest priority holds off a reset. While it stays raised, a serious defect that
+  clears and comes back isn't alarmed again.
+- Each defect has its own timer, and a second, higher alarm waits for the alarm time too.
+- After the last line, the defects stay as they are until the replay ends. So a blip that's raised at
+  23:59:59 and cleared in the next day's log alarms, unless `--until` ends the replay at midnight.
+- Without `--until`, a line that's dated after the present is left out with a warning. Without
+  `--state`, a future `--until` is believed, and can run out any point's timer early.
+- Lost lines aren't noticed. A log that's cut at a line's end reads as whole. So do two logs that are
+  joined by `cat`, if the first ends in a comment with no line feed, which hides the second's first line.
 - A timer that runs out at the very time of a line runs out first. So a defect that lasts exactly the
   alarm time alarms, and a link that's clear for exactly the reset time resets.
 - Defects that reach the alarm time at the same moment send one alarm, for the highest. With an alarm
@@ -46,8 +44,22 @@ Each maintenance point is judged by itself.
 - Points are told apart by their exact names, which can't hold ASCII spaces or control characters.
 - A log counts as damaged if it has a line that can't be parsed.
 - A comment needn't be UTF-8, but one that holds another kind of line end, such as a lone CR, is damage.
-- Mail goes out by time, and then by the point's name. It goes to one address, and isn't retried.
-- `--skip` takes the engineer's word that the skipped mails were sent, so rule 4 rests on it.
+- Mail goes out by time, and then by the point's name, after any that's waiting in the state file. It
+  goes to one address, and a run doesn't retry it.
+- `--skip` and `--mark-sent` take the engineer's word that the mails were sent, so rule 4 rests on it.
 - SIGINT, SIGTERM or SIGHUP during mailing fails the mail that's being sent, and the run then ends by
   that signal. SIGKILL leaves no message: the lines that were printed are the mails that were accepted,
   and the next may have gone too.
+
+With `--state`:
+- Each point keeps its raised defects, its timers and its standing alarm, and is never forgotten. Its
+  timers run on under each run's own settings, whether or not that run's logs mention it.
+- A line is passed over if it's dated before the latest that earlier runs took for its point. At that
+  very time, each line already taken cancels the first that has the same defect and action.
+- A line after the end of the replay isn't taken, and isn't counted as passed over.
+- A new line that's dated before an earlier run's notice counts at its own time. The notice stands, and
+  the point goes on from it, so its next notice may have an earlier date.
+- A mail that the relay accepted, but that couldn't be recorded, is still waiting, and will go twice.
+- `--mark-sent` counts the waiting mails as sent too. So does a run with `SMTP=log`.
+- `--skip 0` is refused like any other `--skip`, and `--status` refuses logs.
+- `--dry-run` and `--status` work while another run is mailing, and count its next mail as waiting.
