@@ -22,6 +22,10 @@ pub data Change { time: Moment, defect: Defect, action: Action }
 // One line of a log.
 pub data Entry { point: Text, change: Change }
 
+// How far a point's lines have been taken: the latest one's time, and how many of each kind have
+// that very time.
+pub data Bookmark { time: Moment, taken: Map<(Defect, Action), Int> = Map() }
+
 pub type NoticeKind = alarm(Defect) | reset
 
 // An alarm or a reset. `since` is when its timer started: when the defect was raised, or when the
