@@ -5,6 +5,9 @@ pub module
 // A higher number is more serious.
 pub type Priority = Int where 1 <= it <= 5
 
+// The priority of a point's latest alarm, or 0 if there's been none since its last reset.
+pub type Standing = Int where 0 <= it <= 5
+
 // The defects and priorities of IEEE 802.1Q. `label` is the defect's name in logs and in mail.
 pub table Defect   | priority: Priority | label: Str         | meaning: Str {
   remote_defect    | 1                  | "remote-defect"    | "the far end reports a defect"
@@ -25,6 +28,17 @@ pub data Entry { point: Text, change: Change }
 // How far a point's lines have been taken: the latest one's time, and how many of each kind have
 // that very time.
 pub data Bookmark { time: Moment, taken: Map<(Defect, Action), Int> = Map() }
+
+// What one point carries from a run to the next. It has the times that its timers started, and not
+// when they run out, since each run has its own alarm time and reset time.
+pub data PointState {
+  bookmark: Bookmark,
+  raised_since: Map<Defect, Moment> = Map(),
+  last_cleared: Moment? = none,
+  alarmed_priority: Standing = 0,
+}
+  where every _, since in raised_since { since <= bookmark.time },
+    if last_cleared is some(since) { since <= bookmark.time }
 
 pub type NoticeKind = alarm(Defect) | reset
 

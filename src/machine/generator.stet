@@ -3,7 +3,8 @@ pub module
 
 part spec, due, lemmas
 
-import cfm { Change, Defect, Notice, Priority }
+import cfm { Change, Defect, Notice, PointState, Priority, Standing }
+import ./overlap
 
 pub type Timer = Duration where it >= 0s
 
@@ -12,37 +13,32 @@ pub data Rules { alarm_time: Timer, reset_time: Timer, lowest_priority: Priority
 type Generator {
   point: Text,
   rules: Rules,
-  now: Moment,
+  now: Moment,                                // the latest time that it has reached
   raised_since: Map<Defect, Moment> = Map(),  // only the defects that are raised now
-  last_cleared: Moment,  // or when the replay started, if nothing has cleared
-  alarmed_priority: Int = 0,  // of the latest alarm, or 0 if there's been none since the last reset
+  last_cleared: Moment? = none,
+  alarmed_priority: Standing = 0,
   notices: List<Notice> = [],
   applied: ProofOnly<List<Change>> = proof_only([]),
 }
   // The state agrees with the changes that have been applied.
-  claim @last_cleared <= @now
+  claim if @last_cleared is some(since) { since <= @now }
   claim every _, since in @raised_since { since <= @now }
   claim every defect, since in @raised_since {
     @applied.has(Change { time: since, defect, action: :raised })
   }
-  claim @applied.is_empty() or any change in @applied { change.time >= @last_cleared }
-  claim @alarmed_priority == 0 or not @applied.is_empty()
   claim every defect: Defect {
     every moment: Moment {
       match @raised_since.get(defect) {
         some(since) => if moment >= since { is_present(@applied, defect, moment) }
-        none => if moment >= @last_cleared { not is_present(@applied, defect, moment) }
+        none => if moment >= (@last_cleared else moment) {
+          not is_present(@applied, defect, moment)
+        }
       }
     }
   }
   claim every defect: Defect { @raised_since.get(defect) == raised_at(@applied, defect) }
-  claim match cleared_at(@applied) {
-    some(time) => time == @last_cleared
-    none => @alarmed_priority == 0 or not @raised_since.is_empty()
-  }
-  claim if @alarmed_priority > 0 and @raised_since.is_empty() {
-    came_clean(@applied, @last_cleared)
-  }
+  claim @last_cleared == cleared_at(@applied)
+  claim if @raised_since.is_empty() and @last_cleared is some(since) { came_clean(@applied, since) }
 
   // The notices so far keep the rules.
   claim every notice in @notices {
@@ -58,22 +54,50 @@ internal fn notices_for(point: Str, changes: [Change], rules: Rules, end: Moment
   claim keeps_the_rules(result, point, changes, rules, end)
 
   start = changes.first()?.time else end
-  var generator = Generator { point, rules, now: start, last_cleared: start }
-  for at, change in changes {
-    invariant generator.applied == changes[..at] and generator.rules == rules
-    invariant generator.now == if at == 0 { start } else { changes[at - 1].time }
-    invariant generator.point == point
-    invariant generator.notices
-      == due_notices(point, changes[..max(at - 1, 0)], rules, generator.now)
-
-    generator.advance(change.time)
-    generator.apply(change)
-  }
-
-  generator.advance(end)
+  var generator = Generator { point, rules, now: start }
+  generator.replay(changes, end)
   proof due_notices_are_in_order(point, changes, rules, end)
   proof due_notices_are_timely(point, changes, rules, end)
   generator.notices
+}
+
+// Like `notices_for`, but goes on from `state`, and leaves that as the next run needs it.
+internal fn resume(
+  point: Str,
+  edit state: PointState,
+  changes: [Change],
+  rules: Rules,
+  end: Moment,
+) -> List<Notice> {
+  // It starts at the latest line, and not where the earlier run ended, so that a line in between
+  // counts at its own time.
+  var generator = Generator {
+    point,
+    rules,
+    now: state.bookmark.time,
+    raised_since: state.raised_since,
+    last_cleared: state.last_cleared,
+    alarmed_priority: state.alarmed_priority,
+  }
+
+  generator.replay(changes, end)
+  state = PointState {
+    bookmark: overlap.moved_past(state.bookmark, changes),
+    raised_since: generator.raised_since,
+    last_cleared: generator.last_cleared,
+    alarmed_priority: generator.alarmed_priority,
+  }
+
+  generator.notices
+}
+
+fn Generator.replay(edit self, changes: [Change], end: Moment) {
+  for change in changes {
+    @advance(change.time)
+    @apply(change)
+  }
+
+  @advance(end)
 }
 
 fn Generator.apply(edit self, change: Change) {
@@ -92,15 +116,15 @@ fn Generator.apply(edit self, change: Change) {
   @applied = proof_only(@applied + [change])
 }
 
-// Lets time pass with no change, and adds a notice for each timer that runs out by `now`.
+// Lets time pass with no change, and adds a notice for each timer that runs out by `now`. That's
+// before `@now` if this run ends before a line that an earlier one took.
 fn Generator.advance(edit self, now: Moment) {
-  proved require now >= @now
-  claim @now == now
+  claim @now == max(old @now, now)
   claim @notices == old @notices + newly_due(old @alarmed_priority, @point, @applied, @rules, now)
-  claim @first_alarm_due() is none and not @is_reset_due()
+  claim @first_alarm_due(now) is none and @reset_due(now) is none
 
-  @now = now
-  while @first_alarm_due() is some((defect, since)) {
+  @now = max(@now, now)
+  while @first_alarm_due(now) is some((defect, since)) {
     invariant @notices + alarms_above(@alarmed_priority, @point, @applied, @rules, now)
       == old @notices + alarms_above(old @alarmed_priority, @point, @applied, @rules, now)
     invariant not @raised_since.is_empty()
@@ -122,18 +146,18 @@ fn Generator.advance(edit self, now: Moment) {
   }
 
   proof skips_quiet_priorities(@alarmed_priority, 5, @point, @applied, @rules, now)
-  if @is_reset_due() {
-    time = @last_cleared + @rules.reset_time
-    @notices.push(Notice { point: @point, kind: :reset, time, since: @last_cleared })
+  if @reset_due(now) is some(since) {
+    time = since + @rules.reset_time
+    @notices.push(Notice { point: @point, kind: :reset, time, since })
     @alarmed_priority = 0
   }
 }
 
 // Of the defects whose alarms are due, returns the one that was raised first, and when that was.
 // In a tie, it's the one with the highest priority.
-fn Generator.first_alarm_due(self) -> (Defect, Moment)? {
+fn Generator.first_alarm_due(self, now: Moment) -> (Defect, Moment)? {
   claim if result is some((defect, since)) {
-    @raised_since.get(defect) == since and @can_alarm(defect) and @now - since >= @rules.alarm_time
+    @raised_since.get(defect) == since and @can_alarm(defect) and now - since >= @rules.alarm_time
   }
 
   claim if result is some((first, first_since)) {
@@ -144,7 +168,7 @@ fn Generator.first_alarm_due(self) -> (Defect, Moment)? {
 
   claim if result is none {
     every defect, since in @raised_since {
-      not @can_alarm(defect) or @now - since < @rules.alarm_time
+      not @can_alarm(defect) or now - since < @rules.alarm_time
     }
   }
 
@@ -153,12 +177,12 @@ fn Generator.first_alarm_due(self) -> (Defect, Moment)? {
     invariant every seen, seen_since in @raised_since {
       _rest.has(seen)
         or not @can_alarm(seen)
-        or @now - seen_since < @rules.alarm_time
+        or now - seen_since < @rules.alarm_time
         or (first is some((best, best_since))
           and (best_since, seen.priority) <= (seen_since, best.priority))
     }
 
-    if not @can_alarm(defect) or @now - since < @rules.alarm_time { continue }
+    if not @can_alarm(defect) or now - since < @rules.alarm_time { continue }
     if first is some((other, other_since))
         and (other_since, defect.priority) < (since, other.priority) {
       continue
@@ -174,7 +198,10 @@ fn Generator.can_alarm(self, defect: Defect) -> Bool {
   defect.priority >= @rules.lowest_priority and defect.priority > @alarmed_priority
 }
 
-// A defect that's too minor to alarm still holds off the reset.
-fn Generator.is_reset_due(self) -> Bool {
-  @alarmed_priority > 0 and @raised_since.is_empty() and @now - @last_cleared >= @rules.reset_time
+// If a reset is due, returns when the link came clean. A defect that's too minor to alarm still
+// holds off the reset.
+fn Generator.reset_due(self, now: Moment) -> Moment? {
+  since = try @last_cleared
+  is_due = @alarmed_priority > 0 and @raised_since.is_empty() and now - since >= @rules.reset_time
+  if is_due { since } else { none }
 }

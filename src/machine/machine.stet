@@ -3,8 +3,9 @@ pub module
 
 part ordering
 
-import cfm { Change, Entry, Notice }
+import cfm { Bookmark, Change, Entry, Notice, PointState }
 import ./generator { Rules }
+import ./overlap
 
 // Returns every alarm and reset up to and including the time `end`, by time and then by point.
 // The entries may be in any order. Those that have the same time are replayed in the order given.
@@ -17,17 +18,7 @@ pub fn replay(entries: [Entry], rules: Rules, end: Moment) -> List<Notice> {
   claim result.sorted((a, b) => is_mailed_before(a, b))
   claim every notice in result { notice.time <= end }
 
-  var by_point = Map<Text, List<Change>>()
-  for at, entry in entries {
-    invariant every point: Text {
-      (by_point.get(point) else []) == lines_of(point, entries[..at], end)
-    }
-
-    invariant every _, changes in by_point { changes.all(change => change.time <= end) }
-
-    if entry.change.time <= end { by_point.get_or_insert(entry.point, []).push(entry.change) }
-  }
-
+  by_point = changes_by_point(entries, end)
   var notices = List<Notice>()
   for point, changes in by_point {
     invariant every notice in notices { by_point.has(notice.point) and not _rest.has(notice.point) }
@@ -50,12 +41,63 @@ pub fn replay(entries: [Entry], rules: Rules, end: Moment) -> List<Notice> {
     }
   }
 
-  spec unsorted = notices
+  sort_for_mailing(edit notices)
+  notices
+}
 
+pub data Resumed { notices: List<Notice>, passed_over: Int }
+
+// Like `replay`, but goes on from the states that earlier runs left, and brings them up to date. It
+// passes over the lines that aren't new.
+pub fn resume(
+  edit states: Map<Text, PointState>,
+  entries: [Entry],
+  rules: Rules,
+  end: Moment,
+) -> Resumed {
+  by_point = changes_by_point(entries, end)
+  for point, changes in by_point {
+    if not states.has(point) and changes.min_by(change => change.time) is some(first) {
+      states[point] = PointState { bookmark: Bookmark { time: first.time } }
+    }
+  }
+
+  // A point's timers run on even if it has no lines.
+  var notices = List<Notice>(), passed_over = 0
+  for point, edit state in states {
+    in_order = (by_point.get(point) else []).sorted_by(change => change.time)
+    new = overlap.new_changes(state.bookmark, in_order)
+    passed_over += in_order.size - new.size
+    notices.append(generator.resume(point, edit state, new, rules, end))
+  }
+
+  sort_for_mailing(edit notices)
+  Resumed { notices, passed_over }
+}
+
+// Returns each point's changes up to `end`, in the order given.
+fn changes_by_point(entries: [Entry], end: Moment) -> Map<Text, List<Change>> {
+  claim every point: Text { (result.get(point) else []) == lines_of(point, entries, end) }
+  claim every _, changes in result { changes.all(change => change.time <= end) }
+
+  var by_point = Map<Text, List<Change>>()
+  for at, entry in entries {
+    invariant every point: Text {
+      (by_point.get(point) else []) == lines_of(point, entries[..at], end)
+    }
+
+    invariant every _, changes in by_point { changes.all(change => change.time <= end) }
+
+    if entry.change.time <= end { by_point.get_or_insert(entry.point, []).push(entry.change) }
+  }
+
+  by_point
+}
+
+fn sort_for_mailing(edit notices: List<Notice>) {
   // The sort is stable, so an alarm stays ahead of a reset that has the same time.
   notices.sort_by(notice => (notice.time, notice.point[..]))
-  proof sort_keeps_each_point(notices, unsorted)
-  notices
+  proof sort_keeps_each_point(notices, old notices)
 }
 
 // Whether the notices keep the rules for these lines, taken in order of time and then as given.

@@ -21,6 +21,7 @@ data Model {
   seconds_raised: Map<Defect, Int> = Map(),
   seconds_clear: Int = 0,
   alarmed: List<Defect> = [],
+  taken: List<Line> = [],
 }
 
 fn Model.pass_second(edit self) {
@@ -42,7 +43,25 @@ fn Model.notify(edit self, alarm: Int, reset: Int, lowest: Int) -> NoticeKind? {
   :reset
 }
 
+// Sets the counts back, so that the next run can count from second 0 again.
+fn Model.rewind(edit self, seconds: Int) {
+  for defect in @seconds_raised.keys() { @seconds_raised[defect] -= seconds }
+  @seconds_clear -= seconds
+}
+
+// The lines that aren't passed over, in the ticket's words.
+fn Model.new_lines(self, lines: [Line]) -> List<Line> {
+  latest = @taken.map(line => line.second).max() else return copy lines
+  var new = lines.filter(line => line.second >= latest)
+  for line in @taken {
+    if new.find(line) is some(at) { _ = new.remove(at) }
+  }
+
+  new
+}
+
 fn Model.read(edit self, line: Line) {
+  @taken.push(line)
   if line.action is :cleared {
     _ = @seconds_raised.swap_remove(line.defect)
   } else if not @seconds_raised.has(line.defect) {
@@ -51,8 +70,15 @@ fn Model.read(edit self, line: Line) {
   }
 }
 
-fn expect_same_as_model(lines: [Line], alarm: Int, reset: Int, lowest: Priority, last_second: Int) {
-  var models = [Model {}, Model {}], expected = List<Notice>()
+fn run_models(
+  edit models: [Model],
+  lines: [Line],
+  alarm: Int,
+  reset: Int,
+  lowest: Priority,
+  last_second: Int,
+) -> List<Notice> {
+  var expected = List<Notice>()
   for second in 0..=last_second {
     time = Moment.from_seconds(second)
     for point in Point.all {
@@ -72,6 +98,13 @@ fn expect_same_as_model(lines: [Line], alarm: Int, reset: Int, lowest: Priority,
     }
   }
 
+  for edit model in models { model.rewind(last_second + 1) }
+  expected
+}
+
+fn expect_same_as_model(lines: [Line], alarm: Int, reset: Int, lowest: Priority, last_second: Int) {
+  var models = [Model {}, Model {}]
+  expected = run_models(edit models, lines, alarm, reset, lowest, last_second)
   rules = Rules { alarm_time: alarm * 1s, reset_time: reset * 1s, lowest_priority: lowest }
   expect replay(lines.map(entry), rules, Moment.from_seconds(last_second)) == expected
 }
@@ -121,4 +154,127 @@ test "an alarm stays ahead of a reset that has the same time" {
   rules = Rules { alarm_time: 0s, reset_time: 0s, lowest_priority: 1 }
   notices = replay(lines.map(entry), rules, Moment.from_seconds(1))
   expect notices.map(notice => notice.kind) == [:alarm(:lost_checks), :reset]
+}
+
+data Settings { alarm: Seconds, reset: Seconds, lowest: Priority }
+
+const usual = Settings { alarm: 3, reset: 5, lowest: 1 }
+
+fn Settings.rules(self) -> Rules {
+  Rules { alarm_time: @alarm * 1s, reset_time: @reset * 1s, lowest_priority: @lowest }
+}
+
+// Runs that go on from one another.
+data Runs { states: Map<Text, PointState> = Map() }
+
+fn Runs.next(edit self, lines: [Line], end: LastSecond, settings: Settings = usual) -> Resumed {
+  resume(edit @states, lines.map(entry), settings.rules(), Moment.from_seconds(end))
+}
+
+// Describes each notice by its second and its kind, as in "3 lost-checks, 15 reset".
+fn Resumed.outcome(self) -> Text {
+  @notices
+    .map(notice => match notice.kind {
+      :alarm(defect) => "{notice.time.seconds()} {defect.label}"
+      :reset => "{notice.time.seconds()} reset"
+    })
+    .join(", ")
+}
+
+fn raise(second: Second, defect: Defect = :lost_checks) -> Line {
+  Line { second, point: :a, defect, action: :raised }
+}
+
+fn clear(second: Second) -> Line { Line { ..raise(second), action: :cleared } }
+
+test "timers run on in a run that has no lines, and a line after the end is left for later" {
+  var runs = Runs {}
+  expect runs.next([raise(0), clear(10)], end: 2) == Resumed { notices: [], passed_over: 0 }
+  expect runs.next([], end: 5).outcome() == "3 lost-checks"
+  expect runs.next([raise(0), clear(10)], end: 12) == Resumed { notices: [], passed_over: 1 }
+  expect runs.next([], end: 30).outcome() == "15 reset"
+}
+
+test "a line that's dated before a notice counts at its own time, and the notice stands" {
+  var runs = Runs {}
+  slow = Settings { alarm: 5, reset: 1, lowest: 1 }
+  expect runs.next([raise(0)], 30, slow).outcome() == "5 lost-checks"
+  expect runs.next([clear(1)], 30, slow).outcome() == "2 reset"
+  expect runs.next([raise(1, :mac_status)], 30, slow).outcome() == "6 mac-status"
+}
+
+test "each run applies its own settings to the timers that are running" {
+  var runs = Runs {}
+  lines = [raise(0), raise(20, :remote_defect)]
+  expect runs.next(lines, 30, Settings { ..usual, lowest: 4 }).outcome() == ""
+
+  // These end before the latest line, and no timer runs past their end.
+  expect runs.next([], 4, Settings { ..usual, alarm: 5 }).outcome() == ""
+  expect runs.next([], 4, Settings { ..usual, alarm: 4 }).outcome() == "4 lost-checks"
+}
+
+// A run is given the lines up to the second `last`, and with `repeats` the earlier runs' lines too.
+// It ends `later` seconds after that, or at the next line.
+data Split { last: Second, later: Seconds, repeats: Bool }
+
+test "however the lines are split among runs, each point gets the notices of one replay" (
+  lines: List<Line>,
+  splits: List<Split>,
+  settings: Settings,
+) {
+  var runs = Runs {}, notices = List<Notice>(), taken_up_to = -1
+  for split in splits.sorted_by(split => split.last) {
+    given = lines.filter(line => line.second <= split.last)
+    new = given.filter(line => line.second > taken_up_to)
+    to_come = lines.filter(line => line.second > split.last).map(line => line.second)
+    end = min(split.last + split.later, to_come.min() else 34)
+    run = runs.next(if split.repeats { given } else { new }, end, settings)
+    expect run.passed_over == if split.repeats { given.size - new.size } else { 0 }
+    notices.extend(run.notices)
+    taken_up_to = split.last
+  }
+
+  notices.extend(runs.next(lines, 34, settings).notices)
+  whole = replay(lines.map(entry), settings.rules(), Moment.from_seconds(34))
+  expect notices.sorted_by(notice => notice.point[..])
+    == whole.sorted_by(notice => notice.point[..])
+}
+
+data Run { lines: List<Line>, end: LastSecond, settings: Settings }
+
+test "runs that go on from one another match the model" (given: List<Run>) {
+  var runs = Runs {}, models = [Model {}, Model {}]
+  for run in given {
+    lines = run.lines.filter(line => line.second <= run.end)
+    new = Point.all.flat_map(point => {
+      models[Int(point)].new_lines(lines.filter(line => line.point == point))
+    })
+
+    Settings { alarm, reset, lowest } = run.settings
+    notices = run_models(edit models, new, alarm, reset, lowest, run.end)
+    expect runs.next(run.lines, run.end, run.settings)
+      == Resumed { notices, passed_over: lines.size - new.size }
+  }
+}
+
+test "whatever the runs are given, alarms escalate, a reset follows one, and a repeat is quiet" (
+  given: List<Run>,
+) {
+  var runs = Runs {}, standing = Map<Text, Int>()
+  for run in given {
+    for notice in runs.next(run.lines, run.end, run.settings).notices {
+      expect notice.time <= Moment.from_seconds(run.end)
+      edit priority = standing.get_or_insert(notice.point, 0)
+      if notice.kind is :alarm(defect) {
+        expect defect.priority > priority
+        priority = defect.priority
+      } else {
+        expect priority > 0
+        priority = 0
+      }
+    }
+
+    passed_over = run.lines.count(line => line.second <= run.end)
+    expect runs.next(run.lines, run.end, run.settings) == Resumed { notices: [], passed_over }
+  }
 }
