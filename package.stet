@@ -9,8 +9,10 @@ limits src/main.stet
   only src/main, src/parsing/ may use src/parsing/
   only src/main, src/machine/ may use src/machine/
   only src/main, src/mailing/ may use src/mailing/
+  only src/main, src/storing/ may use src/storing/
 
 folder src/cfm restricted
 folder src/parsing restricted
 folder src/machine restricted
+folder src/storing restricted
 folder src/mailing trusted
