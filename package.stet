@@ -14,5 +14,5 @@ limits src/main.stet
 folder src/cfm restricted
 folder src/parsing restricted
 folder src/machine restricted
-folder src/storing restricted
+folder src/storing trusted
 folder src/mailing trusted
