@@ -1,4 +1,6 @@
 // The command: it reads the logs, replays them, and mails each alarm and reset.
+part with_state
+
 import cfm { Entry, Notice, Priority }
 import cli
 import io
@@ -7,9 +9,11 @@ import mailing { Outbox }
 import parsing
 import smtp
 import sockets
+import storing { State }
 import system
 import machine/generator { Rules, Timer }
 import mailing/relay { RelayOutbox }
+import storing/state_file
 
 // Replays continuity-check logs, and mails each fault alarm and reset through the relay whose
 // HOST:PORT is in the environment variable SMTP.
@@ -22,10 +26,11 @@ data Options {
   reset_time: Timer = 10s,  // how long every defect has to stay clear before a reset
   lowest_priority: Priority = 1,  // defects below this priority never alarm
   until: Moment?,  // end the replay at this time, and not at the present
-  skip: Size = 0,  // leave out the first N mails, which an earlier run sent
+  skip: Size?,  // leave out the first N mails, which an earlier run sent
+  state: cli.File?,  // go on from the earlier runs that named this file
   login: Bool,  // sign in to the relay with SMTP_LOGIN, which holds USER:PASSWORD@HOST
   no_tls: Bool,  // don't use TLS, for a relay on this machine
-}
+} where state is none or skip is none, "--skip can't be used with --state"
 
 type Logs = List<cli.FileOrDash> where it.size > 0
 
@@ -36,6 +41,7 @@ Options is cli.Cli {
   dry_run as "-n --dry-run",
   lowest_priority as "--lowest-priority N",
   skip as "--skip N",
+  state as "--state FILE",
   until as "--until TIME"
 }
 
@@ -44,6 +50,7 @@ type Failure =
   | damaged_log(Text)
   | unreadable_log(Text)
   | bad_setting(Text)
+  | bad_state(Text)
   | mail_failed(Text)
   | output_lost(Text)
 
@@ -72,6 +79,25 @@ fn warn_of_future_lines(entries: [Entry], now: Moment) -> Bool {
   true
 }
 
+// What the state machine is given.
+data Input { entries: List<Entry>, rules: Rules, end: Moment, has_future_lines: Bool }
+
+fn read_input(options: Options) -> Input {
+  var entries = List<Entry>()
+  for log in options.logs { read_log(log, edit entries) }
+
+  rules = Rules {
+    alarm_time: options.alarm_time,
+    reset_time: options.reset_time,
+    lowest_priority: options.lowest_priority,
+  }
+
+  // A log has a line for every change, so a defect that it leaves raised has lasted until now.
+  end = options.until else Clock.now()
+  has_future_lines = options.until is none and warn_of_future_lines(entries, end)
+  Input { entries, rules, end, has_future_lines }
+}
+
 data Replay { notices: List<Notice>, has_future_lines: Bool }
 
 fn replay_logs(options: Options) -> Replay {
@@ -94,19 +120,9 @@ fn replay_logs(options: Options) -> Replay {
     }
   }
 
-  var entries = List<Entry>()
-  for log in options.logs { read_log(log, edit entries) }
-
-  rules = Rules {
-    alarm_time: options.alarm_time,
-    reset_time: options.reset_time,
-    lowest_priority: options.lowest_priority,
-  }
-
-  // A log has a line for every change, so a defect that it leaves raised has lasted until now.
-  end = options.until else Clock.now()
-  has_future_lines = options.until is none and warn_of_future_lines(entries, end)
-  Replay { notices: machine.replay(entries, rules, end), has_future_lines }
+  input = read_input(options)
+  notices = machine.replay(input.entries, input.rules, input.end)
+  Replay { notices, has_future_lines: input.has_future_lines }
 }
 
 fn output_line(notice: Notice) -> Text { "{notice.time} {notice.summary()}" }
@@ -139,6 +155,18 @@ spec fn all_were_accepted() -> Bool {
   every Outbox.send(_) returned answer { answer is :accepted }
 }
 
+// Returns false if the line couldn't be printed. After `| head`, Console.print would end the run
+// without a word, with mail still to send.
+fn print_sent(notice: Notice) -> Bool {
+  io.write_stdout("{output_line(notice)}\n") catch _ { return false }
+  true
+}
+
+fn describe_stop(stopped: mailing.Stopped, skip: Size, total: Size) -> Text {
+  outcome = if stopped.may_have_arrived { "may not have been sent" } else { "wasn't sent" }
+  "mail {skip + stopped.sent + 1} of {total} {outcome}: {stopped.why}"
+}
+
 fn mail_notices(notices: [Notice], skip: Size) {
   // The notices after the skipped ones go out in order, each only if all before it were accepted.
   claim before Outbox.send(notice) {
@@ -151,12 +179,10 @@ fn mail_notices(notices: [Notice], skip: Size) {
 
   var is_output_lost = false
   mailing.send_all(unsent(notices, skip), notice => {
-    // After `| head`, Console.print would end the run without a word, with mail still to send.
-    io.write_stdout("{output_line(notice)}\n") catch _ { is_output_lost = true }
+    if not print_sent(notice) { is_output_lost = true }
   }) catch mailing.Stopped(stopped) {
     sent = skip + stopped.sent
-    outcome = if stopped.may_have_arrived { "may not have been sent" } else { "wasn't sent" }
-    problem = "mail {sent + 1} of {notices.size} {outcome}: {stopped.why}"
+    problem = describe_stop(stopped, skip, notices.size)
     fail Failure.mail_failed("{problem}. To go on from that mail, run again with --skip {sent}")
   }
 
@@ -165,7 +191,7 @@ fn mail_notices(notices: [Notice], skip: Size) {
   }
 }
 
-fn run(options: Options) -> Replay {
+fn run_without_state(options: Options) -> Replay {
   claim if options.dry_run { mail_notices never called }
 
   // Nothing is mailed until every log has been read to its end without a fault.
@@ -175,7 +201,7 @@ fn run(options: Options) -> Replay {
 
   // What's mailed is the whole replay, once, and a failure to mail it isn't hidden.
   claim before mail_notices(notices, skip) {
-    skip == options.skip and any replay_logs(given) returned replayed {
+    skip == (options.skip else 0) and any replay_logs(given) returned replayed {
       identical(given, options) and replayed.notices == notices
     }
   }
@@ -185,9 +211,10 @@ fn run(options: Options) -> Replay {
 
   claim never uses network except [mail_notices, RelayOutbox.close]
 
+  skip = options.skip else 0
   if options.dry_run {
     replay = replay_logs(options)
-    for notice in unsent(replay.notices, options.skip) { Console.print(output_line(notice)) }
+    for notice in unsent(replay.notices, skip) { Console.print(output_line(notice)) }
     return replay
   }
 
@@ -196,15 +223,24 @@ fn run(options: Options) -> Replay {
 
   // A signal fails the mail that's being sent, so the run says how to go on before it ends.
   with Outbox = edit outbox {
-    _ = sockets.until_signal(
-      [:int, :term, :hup],
-      5s,
-      () => mail_notices(replay.notices, options.skip),
-    )
+    _ = sockets.until_signal([:int, :term, :hup], 5s, () => mail_notices(replay.notices, skip))
   }
 
   outbox.close()
   replay
+}
+
+fn run(options: Options) -> Replay {
+  file = options.state else return run_without_state(options)
+  run_with_state(options, file.path()) catch e {
+    fail match take e {
+      Failure(failure) => failure
+      storing.Problem(problem) =>
+        Failure.bad_state("the state file {file.text()} {problem.message}")
+      state_file.InUse(_) => Failure.bad_state("another run is using the state file {file.text()}")
+      io.Error(reason) => Failure.bad_state("couldn't read or save the state file {reason}")
+    }
+  }
 }
 
 fn print_message(message: Str) { Log.line("cfm-mailer: {system.unquoted_line(message)}") }
@@ -222,7 +258,8 @@ fn main() -> u8 {
   replay = run(options) catch failure {
     return match failure {
       :damaged_log(message) => report_error(1, message)
-      :unreadable_log(message) | :bad_setting(message) => report_error(2, message)
+      :unreadable_log(message) | :bad_setting(message) | :bad_state(message) =>
+        report_error(2, message)
       :mail_failed(message) => report_error(3, message)
       :output_lost(message) => report_error(4, message)
     }

@@ -13,8 +13,8 @@ pub port Outbox {
 // The first `sent` notices were accepted, and the next one failed.
 pub data Stopped { sent: Size, why: Text, may_have_arrived: Bool }
 
-// Calls `on_sent` with each notice once its mail has been accepted.
-pub fn send_all(notices: [Notice], on_sent: fn(Notice)) {
+// Calls `on_sent` with each notice once its mail has been accepted, and stops if that fails.
+pub fn send_all<E>(notices: [Notice], on_sent: fn(Notice) fails E) fails Stopped | E {
   // The notices go out in order, each once, and only if all the earlier ones were accepted.
   claim before Outbox.send(notice) {
     notices.get(Outbox.send.calls.size) == notice
