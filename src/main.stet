@@ -18,7 +18,7 @@ import storing/state_file
 // Replays continuity-check logs, and mails each fault alarm and reset through the relay whose
 // HOST:PORT is in the environment variable SMTP.
 data Options {
-  logs: Logs,  // the logs to replay together, or - for standard input
+  logs: List<cli.FileOrDash>,  // the logs to replay together, or - for standard input
   to: Text?,  // the operations list
   from: Text?,  // the sender
   dry_run: Bool,  // print the alarms and resets, and mail nothing
@@ -28,11 +28,17 @@ data Options {
   until: Moment?,  // end the replay at this time, and not at the present
   skip: Size?,  // leave out the first N mails, which an earlier run sent
   state: cli.File?,  // go on from the earlier runs that named this file
+  mark_sent: Bool,  // with --state, print the mails and count them as sent, and mail nothing
+  status: Bool,  // with --state and no logs, print the alarms that stand
   login: Bool,  // sign in to the relay with SMTP_LOGIN, which holds USER:PASSWORD@HOST
   no_tls: Bool,  // don't use TLS, for a relay on this machine
-} where state is none or skip is none, "--skip can't be used with --state"
-
-type Logs = List<cli.FileOrDash> where it.size > 0
+}
+  where status or logs.size > 0, "too few arguments for LOG...: expected at least 1",
+    not status or logs.is_empty(), "--status takes no logs",
+    state is none or skip is none, "--skip can't be used with --state",
+    state is not none or not (mark_sent or status), "--mark-sent and --status need --state",
+    not (mark_sent and status) and not (dry_run and (mark_sent or status)),
+    "give only one of --dry-run, --mark-sent and --status"
 
 Options is cli.Cli {
   logs as "LOG",

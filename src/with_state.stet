@@ -62,10 +62,42 @@ fn mail_with_state(options: Options, path: Path) -> Replay {
   replay
 }
 
+fn mark_as_sent(options: Options, path: Path) -> Replay {
+  held = state_file.hold(path)
+  var state = copy held.state
+  replay = resume_logs(options, edit state)
+  state.mark_sent(state.waiting.size)
+  _saved = held.save(path, state)
+
+  io.with_stdout(add => for notice in replay.notices { add("{output_line(notice)}\n") }) catch _ {
+    fail Failure.output_lost("every mail was marked as sent, but not all could be printed")
+  }
+
+  replay
+}
+
+fn print_status(path: Path) {
+  state = state_file.load(path) else fail io.error(path, :missing)
+  for alarm in state.sent_alarms.values().sorted_by(alarm => alarm.point[..]) {
+    Console.print(output_line(alarm))
+  }
+
+  if not state.waiting.is_empty() { Console.print("waiting: {state.waiting.size}") }
+}
+
 fn run_with_state(options: Options, path: Path) -> Replay {
   if options.until is some(end) and end > Clock.now() {
     fail Failure.bad_setting("with --state, --until can't be after the present")
   }
 
-  if options.dry_run { preview_with_state(options, path) } else { mail_with_state(options, path) }
+  if options.status {
+    print_status(path)
+    Replay { notices: [], has_future_lines: false }
+  } else if options.dry_run {
+    preview_with_state(options, path)
+  } else if options.mark_sent {
+    mark_as_sent(options, path)
+  } else {
+    mail_with_state(options, path)
+  }
 }

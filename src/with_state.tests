@@ -1,12 +1,18 @@
 // These tests run the real main with --state, on a simulated machine.
 import server/scenarios {
-  CommandResult, PeerResponse, becomes_true, move_clock, read_file_bytes, remove_file, set_peer,
-  start_command, write_file,
+  CommandResult, PeerResponse, becomes_true, move_clock, read_file_bytes, remove_file, run_command,
+  set_peer, start_command, write_file,
 }
 
 fn send_on(arguments: Str) -> CommandResult { send("--state cfm.state {arguments}") }
 
 fn preview_on(arguments: Str) -> CommandResult { preview("--state cfm.state {arguments}") }
+
+fn mark(arguments: Str) -> CommandResult {
+  run_command("--state cfm.state --mark-sent {arguments}")
+}
+
+fn status() -> CommandResult { run_command("--state cfm.state --status") }
 
 fn start_sending(arguments: Str) -> scenarios.HostProcess {
   start_command("--from cfm@example.net --to ops@example.net --state cfm.state {arguments}")
@@ -98,6 +104,13 @@ test "a bad log or option sends no waiting mail, and leaves the file as it was" 
       ("day.log --until {Clock.now() + 1h}", 2),
       ("day.log --until {Clock.now() + 1h} --dry-run", 2),
       ("", 2),
+      ("bad.log --mark-sent", 1),
+      ("--mark-sent", 2),
+      ("day.log --mark-sent --dry-run", 2),
+      ("day.log --mark-sent --until {Clock.now() + 1h}", 2),
+      ("day.log --status", 2),
+      ("--status --dry-run", 2),
+      ("--status --mark-sent", 2),
     )
     expect send_on(arguments).exit_code == exit_code
     expect read_file_bytes("cfm.state") is none
@@ -120,7 +133,7 @@ test "a file that's empty, damaged or another program's is refused, and left" wi
       (copy day_log.bytes, "wasn't written by this program"),
     )
     write_file("cfm.state", contents)
-    expect send_on(each("day.log", "day.log --dry-run"))
+    expect send_on(each("day.log", "day.log --dry-run", "day.log --mark-sent", "--status"))
       == failed(2, "the state file cfm.state {problem}")
     expect read_file_bytes("cfm.state") == contents and mailed_subjects() == day_subjects[..1]
   })
@@ -132,7 +145,8 @@ test "nothing is mailed if the file can't be saved" with scenarios {
     before = read_file_bytes("cfm.state")
     expect send("day.log --state gone/cfm.state").exit_code == 2
     scenarios.set_disk_fault(:full)
-    expect send_on("day.log").exit_code == 2
+    result = send_on(each("day.log", "day.log --mark-sent"))
+    expect result.exit_code == 2 and result.stdout == ""
     expect read_file_bytes("cfm.state") == before and mailed_subjects() == day_subjects[..1]
   })
 }
@@ -158,5 +172,100 @@ test "mailing with a state file goes on when nobody reads the output" with scena
     expect process.wait_for_exit(1h) == 4
     expect send_on("day.log") == passed_over("6 lines")
     expect mailed_subjects() == day_subjects
+  })
+}
+
+test "--mark-sent and --status need a state file, and --status needs it to exist" with scenarios {
+  with_tool(() => {
+    expect send(each("day.log --mark-sent", "--status"))
+      == failed(2, "--mark-sent and --status need --state (see --help)")
+    expect status()
+      == failed(2, "couldn't read or save the state file \"cfm.state\": no such file or folder")
+    expect read_file_bytes("cfm.state") is none and mailed_subjects() == []
+  })
+}
+
+test "--status goes by what was sent, and --mark-sent takes in what's waiting" with scenarios {
+  with_tool(() => {
+    fail_after_first_alarm()
+    before = read_file_bytes("cfm.state")
+    expect status() == printed([first_alarm, "waiting: 2\n"])
+    expect read_file_bytes("cfm.state") == before
+
+    expect mark("-") == printed([second_alarm, the_reset])
+    expect status() == printed([])
+    expect send_on("-") == printed([]) and mailed_subjects() == day_subjects[..1]
+  })
+}
+
+test "the alarms that were marked as sent get their reset by mail" with scenarios {
+  with_tool(() => {
+    expect mark("day.log --until 2020-01-05T08:02:00Z") == printed([first_alarm, second_alarm])
+    expect status() == printed([second_alarm])
+    expect send_on("day.log") == passed_over("4 lines", [the_reset])
+    expect mailed_subjects() == day_subjects[2..]
+  })
+}
+
+const monday_log = """
+  2026-01-05T22:00:00Z oslo/1 lost-checks raised
+  2026-01-05T23:00:00Z bergen/2 mac-status raised
+  2026-01-05T23:59:55Z bergen/2 mac-status cleared
+  2026-01-05T23:59:59Z tromso/3 errored-checks raised
+  """
+
+const tuesday_log = """
+  2026-01-06T00:00:00Z bodo/4 remote-defect raised
+  2026-01-06T00:00:03Z bergen/2 mac-status raised
+  2026-01-06T01:00:00Z bergen/2 mac-status cleared
+  2026-01-06T02:00:00Z oslo/1 mac-status raised
+  2026-01-06T03:00:00Z oslo/1 lost-checks cleared
+  2026-01-06T03:00:00Z oslo/1 mac-status cleared
+  2026-01-06T23:59:59Z bodo/4 cross-connection raised
+  """
+
+const wednesday_log = """
+  2026-01-06T00:30:00Z bergen/2 cross-connection raised
+  2026-01-06T03:00:00Z oslo/1 errored-checks raised
+  2026-01-07T00:00:00.500Z bodo/4 cross-connection cleared
+  2026-01-07T00:00:00.500Z bodo/4 remote-defect cleared
+  """
+
+test "three days are replayed apart, with no relay or addresses" with scenarios {
+  files: [(Str, [u8])] = [
+    ("mon.log", monday_log),
+    ("tue.log", tuesday_log),
+    ("wed.log", wednesday_log),
+  ]
+  scenarios.run(main, autostart: false, files: files, () => {
+    move_clock(Moment.from_seconds(1_800_000_000) - Clock.now())  // to January 2027
+    expect mark("--until 2026-01-06T00:00:00Z mon.log") == printed([
+      "2026-01-05T22:00:02.500Z ALARM oslo/1: lost-checks (priority 3)\n",
+      "2026-01-05T23:00:02.500Z ALARM bergen/2: mac-status (priority 2)\n",
+    ])
+
+    tuesday: [Str] = [
+      "2026-01-06T00:00:01.500Z ALARM tromso/3: errored-checks (priority 4)\n",
+      "2026-01-06T00:00:02.500Z ALARM bodo/4: remote-defect (priority 1)\n",
+      "2026-01-06T01:00:10.000Z RESET bergen/2: all defects clear\n",
+      "2026-01-06T03:00:10.000Z RESET oslo/1: all defects clear\n",
+      "2026-01-07T00:00:01.500Z ALARM bodo/4: cross-connection (priority 5)\n",
+    ]
+    expect preview_on("tue.log") == printed(tuesday)
+    expect mark("mon.log tue.log") == passed_over("4 lines", tuesday)
+    expect mark("tue.log") == passed_over("7 lines")
+    expect mark("wed.log") == passed_over("1 line", [
+      "2026-01-06T03:00:02.500Z ALARM oslo/1: errored-checks (priority 4)\n",
+      "2026-01-07T00:00:10.500Z RESET bodo/4: all defects clear\n",
+    ])
+    expect status() == printed([
+      "2026-01-06T03:00:02.500Z ALARM oslo/1: errored-checks (priority 4)\n",
+      "2026-01-06T00:00:01.500Z ALARM tromso/3: errored-checks (priority 4)\n",
+    ])
+    expect mark("--until 2999-01-01T00:00:00Z wed.log")
+      == failed(2, "with --state, --until can't be after the present")
+
+    write_file("cfm.state", "Call Bergen about the splice.\n")
+    expect mark("mon.log") == failed(2, "the state file cfm.state wasn't written by this program")
   })
 }
