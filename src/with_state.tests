@@ -1,4 +1,6 @@
 // These tests run the real main with --state, on a simulated machine.
+import tasks
+import unix
 import server/scenarios {
   CommandResult, PeerResponse, becomes_true, move_clock, read_file_bytes, remove_file, run_command,
   set_peer, start_command, write_file,
@@ -267,5 +269,118 @@ test "three days are replayed apart, with no relay or addresses" with scenarios 
 
     write_file("cfm.state", "Call Bergen about the splice.\n")
     expect mark("mon.log") == failed(2, "the state file cfm.state wasn't written by this program")
+  })
+}
+
+test "while a run is mailing, others can read its file but not mail or mark" with scenarios {
+  with_tool(() => {
+    set_peer("smtp", :slow(10s))
+    process = start_sending("day.log")
+    expect process.wait_for_exit(15s) is none
+    before = read_file_bytes("cfm.state")
+
+    in_use = failed(2, "another run is using the state file cfm.state")
+    expect send_on("day.log") == in_use and mark("day.log") == in_use
+    expect status() == printed([first_alarm, "waiting: 2\n"])
+    expect preview_on("-") == printed([second_alarm, the_reset])
+    expect read_file_bytes("cfm.state") == before
+    expect run_command("--state other.state --mark-sent day.log").exit_code == 0
+
+    expect process.wait_for_exit(1h) == 0
+    expect mailed_subjects() == day_subjects
+  })
+}
+
+test "two runs at once end as they would one after the other" with scenarios {
+  with_tool(() => {
+    if each(false, true) {
+      expect mark("day.log --until 2020-01-05T08:00:30Z").exit_code == 0
+    }
+
+    write_file("north.log", "2020-01-05T08:00:00Z north lost-checks raised")
+    scenarios.check_concurrent(
+      "--state cfm.state --mark-sent day.log",
+      "--state cfm.state --mark-sent north.log",
+      reads: ["--state cfm.state --status", "--state cfm.state --dry-run day.log north.log"],
+      busy: ["another run"],
+    )
+  })
+}
+
+test "marking is all or nothing, through a kill, a power cut or a failing disk" with scenarios {
+  with_tool(() => {
+    expect mark("day.log --until 2020-01-05T08:00:30Z").exit_code == 0
+    scenarios.check_all_or_nothing("--state cfm.state --mark-sent day.log", reads: [
+      "--state cfm.state --status",
+      "--state cfm.state --dry-run day.log",
+    ])
+  })
+}
+
+test "whatever fails, a second run mails the rest in order, and at most one goes twice"
+    with scenarios {
+  with_tool(() => {
+    var first = CommandResult {}
+    simulate(() => { first = send_on("day.log") })
+    arrived = mailed_subjects()
+    expect arrived == day_subjects[..arrived.size]
+
+    // A line is only printed once its mail is recorded, unless the run says that it couldn't be.
+    second = send_on("day.log")
+    recorded = 3 - second.stdout.lines().size
+    expect second.exit_code == 0
+    expect recorded <= arrived.size <= recorded + 1
+    expect first.stdout.lines().size <= recorded or first.stderr.contains("couldn't be recorded")
+    expect mailed_subjects() == arrived + day_subjects[recorded..]
+    expect status() == printed([])
+  })
+}
+
+test "whenever a run is stopped, only the mail that was in doubt goes twice" (delay: Tenths)
+    with scenarios {
+  with_tool(() => {
+    set_peer("smtp", :slow(10s))
+    process = start_sending("day.log")
+    expect process.wait_for_exit(delay * 100ms) is none
+    signal: unix.SignalKind = each(:int, :term, :hup, :kill)
+    process.signal(signal)
+    expect process.wait_for_exit(1m) == Int(signal.exit_code())
+    expect signal is :kill or process.stderr().ends_with("run again to go on\n")
+
+    _ = tasks.sleep(1m)  // The relay finishes any mail that it has taken.
+    (arrived, sent) = (mailed_subjects(), process.stdout().lines().size)
+    is_in_doubt = signal is :kill or process.stderr().contains("may not have been sent")
+    expect arrived == day_subjects[..sent] or (is_in_doubt and arrived == day_subjects[..sent + 1])
+
+    expect send_on("-").exit_code == 0
+    expect mailed_subjects() == arrived + day_subjects[sent..]
+  })
+}
+
+// Each run is given the whole log, and ends that many seconds into it. Its relay may be down.
+data Attempt { end: Seconds, is_relay_down: Bool }
+type Attempts = List<Attempt> where it.size <= 4
+
+test "across runs that fail or repeat, each point gets one replay's mails, alarms first" (
+  faults: Faults,
+  attempts: Attempts,
+  alarm_time: Seconds,
+  reset_time: Seconds,
+) with scenarios {
+  with_tool(() => {
+    write_file("faults.log", log_for(faults))
+    arguments = "faults.log --alarm-time {alarm_time / 4}s --reset-time {reset_time / 4}s"
+    for attempt in attempts {
+      set_peer("smtp", if attempt.is_relay_down { :down } else { :ok }, optional: true)
+      until = "{arguments} --until {Moment.epoch() + attempt.end * 2s}"
+      has_mail = preview_on(until).stdout != ""
+      expect send_on(until).exit_code == if attempt.is_relay_down and has_mail { 3 } else { 0 }
+    }
+
+    set_peer("smtp", :ok, optional: true)
+    expect send_on(arguments).exit_code == 0
+    expect has_alarm_before_each_reset(mailed_subjects())
+    expect mailed_subjects()
+      == preview(arguments).stdout.lines().map(line => "{line.cut(' ').1 else ""}")
   })
 }
