@@ -6,8 +6,8 @@ fn resume_logs(options: Options, edit state: State) -> Replay {
   input = read_input(options)
   resumed = machine.resume(edit state.points, input.entries, input.rules, input.end)
   if resumed.passed_over > 0 {
-    count = resumed.passed_over.with_noun("line", "lines")
-    print_message("passed over {count} that earlier runs took or went past")
+    noun = if resumed.passed_over == 1 { "line" } else { "lines" }
+    print_message("passed over {resumed.passed_over} {noun} that earlier runs took or went past")
   }
 
   state.waiting.append(resumed.notices)

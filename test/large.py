@@ -24,3 +24,9 @@ expected = "".join(
 )
 command = [os.environ["PROGRAM"], "--dry-run", "--alarm-time", "3s", "large.log"]
 assert subprocess.check_output(command, text=True, timeout=120) == expected
+
+# With a state file, the first half of the day and then all of it give the same lines, each once.
+command[1:2] = ["--state", "large.state", "--mark-sent"]
+first = subprocess.check_output([*command, "--until", time(FAULTS * 30 + 10)], text=True, timeout=120)
+assert first and first + subprocess.check_output(command, text=True, timeout=120) == expected
+assert subprocess.check_output(command, text=True, timeout=120) == ""

@@ -44,7 +44,7 @@ class Session(socketserver.StreamRequestHandler):
             elif verb == "DATA":
                 self.reply("354 go ahead")
                 data = b"".join(iter(self.rfile.readline, b".\r\n"))
-                relay.mails.append(email.message_from_bytes(data, policy=email.policy.default))
+                relay.mails.append(data)
                 if relay.final_reply is None:
                     return
                 self.reply(relay.final_reply)
@@ -62,15 +62,19 @@ def run(*options, tls=None, final_reply="250 queued", log=LOG, output=subprocess
         result = subprocess.run(
             [os.environ["PROGRAM"], "-", "--from", "cfm@example.net", "--to", "ops@example.net", *options],
             env={**os.environ, "SMTP": f"localhost:{relay.server_address[1]}", **settings},
-            input=log, stdout=output, stderr=subprocess.PIPE, encoding="utf-8", timeout=50,
+            input=log, stdout=output, stderr=subprocess.PIPE, encoding="utf-8", timeout=120,
         )
         relay.shutdown()
     print(options, result.returncode, result.stderr)
     return result, relay
 
 
+def parse(mail):
+    return email.message_from_bytes(mail, policy=email.policy.default)
+
+
 def subjects(relay):
-    return [mail["Subject"] for mail in relay.mails]
+    return [parse(mail)["Subject"] for mail in relay.mails]
 
 
 def make_tls():
@@ -88,7 +92,7 @@ result, relay = run("--no-tls")
 assert result.returncode == 0 and subjects(relay) == [ALARM, RESET]
 assert relay.commands.count("MAIL FROM:<cfm@example.net>") == 2
 assert relay.commands.count("RCPT TO:<ops@example.net>") == 2
-assert "Raised:   2020-01-05T08:00:00.000Z" in relay.mails[0].get_content()
+assert "Raised:   2020-01-05T08:00:00.000Z" in parse(relay.mails[0]).get_content()
 
 # The reset is held back if its alarm is refused, or isn't confirmed.
 result, relay = run("--no-tls", final_reply="554 looks like spam")
@@ -114,3 +118,14 @@ result, relay = run("--login", tls=tls, SSL_CERT_FILE="cert.pem", SMTP_LOGIN="an
 assert result.returncode == 0 and subjects(relay) == [ALARM, RESET]
 result, relay = run("--login", tls=tls, SSL_CERT_FILE="cert.pem", SMTP_LOGIN="ann:guess@localhost")
 assert result.returncode == 3 and relay.mails == [] and "535" in result.stderr
+
+# Ten thousand points wait in a state file after a refusal, and then go once each, in order.
+many = "".join(f"2020-01-05T08:00:00Z mep-{point:05} lost-checks raised\n" for point in range(10_000))
+alarms = [f"ALARM mep-{point:05}: lost-checks (priority 3)" for point in range(10_000)]
+result, relay = run("--no-tls", "--state", "cfm.state", log=many, final_reply="451 not now")
+assert result.returncode == 3 and "run again" in result.stderr and "--skip" not in result.stderr
+result, relay = run("--no-tls", "--state", "cfm.state", log="")
+assert result.returncode == 0
+assert [email.message_from_bytes(mail)["Subject"] for mail in relay.mails] == alarms  # parse is too slow
+result, relay = run("--no-tls", "--state", "cfm.state", log=many)
+assert result.returncode == 0 and relay.mails == [] and "passed over 10000 lines" in result.stderr

@@ -38,3 +38,19 @@ expect_text err 'no such file or folder'
 
 expect_exit 0 "$PROGRAM" --help
 expect_text out usage
+
+# A state file may be named by a link, and its lock holds under either name.
+mkdir kept
+ln -s kept/cfm.state link.state
+expect_exit 0 "$PROGRAM" --state link.state --mark-sent day.log
+diff expected out
+expect_exit 2 flock kept/cfm.state "$PROGRAM" --state link.state --mark-sent day.log
+expect_text err 'another run'
+expect_exit 0 "$PROGRAM" --state kept/cfm.state --mark-sent day.log
+expect_text err 'passed over 2 lines'
+
+mkfifo pipe
+for file in kept pipe /dev/null; do
+  expect_exit 2 "$PROGRAM" --state "$file" --mark-sent day.log
+  expect_exit 2 "$PROGRAM" --state "$file" --status
+done
