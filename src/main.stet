@@ -237,6 +237,12 @@ fn run_without_state(options: Options) -> Replay {
 }
 
 fn run(options: Options) -> Replay {
+  claim before run_without_state(given) { identical(given, options) and options.state is none }
+  claim before run_with_state(given, _) { identical(given, options) and options.state is not none }
+  claim run_without_state.calls.size + run_with_state.calls.size <= 1
+  claim if succeeds { run_without_state returned _ or run_with_state returned _ }
+  claim never uses network except [run_without_state, run_with_state]
+
   file = options.state else return run_without_state(options)
   run_with_state(options, file.path()) catch e {
     fail match take e {

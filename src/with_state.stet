@@ -3,6 +3,19 @@ part of main
 
 // Replays the logs from `state`, whose waiting mails are then followed by the new notices.
 fn resume_logs(options: Options, edit state: State) -> Replay {
+  claim if succeeds {
+    result.notices == state.waiting and any machine.resume(_, _, _, _) returned resumed {
+      state.waiting == old state.waiting + resumed.notices
+    }
+  }
+
+  claim before machine.resume(_, _, given, end) {
+    given.alarm_time == options.alarm_time
+      and given.reset_time == options.reset_time
+      and given.lowest_priority == options.lowest_priority
+      and (options.until == end or (options.until is none and Clock.now() returned end))
+  }
+
   input = read_input(options)
   resumed = machine.resume(edit state.points, input.entries, input.rules, input.end)
   if resumed.passed_over > 0 {
@@ -14,7 +27,27 @@ fn resume_logs(options: Options, edit state: State) -> Replay {
   Replay { notices: state.waiting, has_future_lines: input.has_future_lines }
 }
 
+spec fn all_were_recorded() -> Bool {
+  all_were_accepted()
+    and state_file.Saved.record_sent never failed
+    and state_file.Saved.record_sent.calls.size == Outbox.send.calls.size
+}
+
 fn mail_waiting(notices: [Notice], path: Path, edit saved: state_file.Saved) {
+  // The mails go out in order, each only if all before it were accepted and recorded.
+  claim before Outbox.send(notice) {
+    all_were_recorded() and notices.get(Outbox.send.calls.size) == notice
+  }
+
+  // Nothing is recorded but a mail that has just been accepted.
+  claim before state_file.Saved.record_sent(_, _) {
+    all_were_accepted() and state_file.Saved.record_sent.calls.size + 1 == Outbox.send.calls.size
+  }
+
+  claim if succeeds or fails Failure(:output_lost(_)) {
+    all_were_recorded() and Outbox.send.calls.size == notices.size
+  }
+
   var is_output_lost = false, accepted = 0
   mailing.send_all(notices, notice => {
     accepted += 1
@@ -45,12 +78,16 @@ fn preview_with_state(options: Options, path: Path) -> Replay {
 }
 
 fn mail_with_state(options: Options, path: Path) -> Replay {
+  // What's mailed is all that's waiting after the replay, and it's in the file before any goes.
+  claim before mail_waiting(notices, _, _) {
+    (any resume_logs(_, _) returned replayed { replayed.notices == notices })
+      and any state_file.Held.save(_, _, stored) returned _ { stored.waiting == notices }
+  }
+
   var outbox = open_outbox(options)
   held = state_file.hold(path)
   var state = copy held.state
   replay = resume_logs(options, edit state)
-
-  // Every mail is waiting in the file before the first one goes.
   var saved = held.save(path, state)
   with Outbox = edit outbox {
     _ = sockets.until_signal([:int, :term, :hup], 5s, () => {
@@ -86,6 +123,33 @@ fn print_status(path: Path) {
 }
 
 fn run_with_state(options: Options, path: Path) -> Replay {
+  spec only_reads = options.dry_run or options.status
+  claim if only_reads {
+    state_file.hold never called and state_file.Held.save never called
+  }
+
+  claim if only_reads or options.mark_sent { mail_waiting never called }
+  claim if succeeds and not (only_reads or options.mark_sent) { mail_waiting returned _ }
+  claim mail_waiting.calls.size <= 1
+
+  // Nothing is saved, and so nothing is mailed, until every log has been read without a fault.
+  claim before state_file.Held.save(_, _, _) {
+    resume_logs returned _ and read_log never failed and parsing.parse_line never failed
+  }
+
+  // No timer runs past the present, whatever --until says.
+  claim before machine.resume(_, _, _, end) {
+    any Clock.now() returned now { end <= now }
+  }
+
+  claim never uses network except [mail_waiting, RelayOutbox.close]
+  claim never uses files except [
+    files.read,
+    state_file.hold,
+    state_file.Held.save,
+    state_file.Saved.record_sent,
+  ]
+
   if options.until is some(end) and end > Clock.now() {
     fail Failure.bad_setting("with --state, --until can't be after the present")
   }

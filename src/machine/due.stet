@@ -81,3 +81,18 @@ spec fn due_notices(point: Str, changes: [Change], rules: Rules, end: Moment) ->
   earlier = due_notices(point, changes[..changes.size - 1], rules, last.time)
   earlier + newly_due(standing_priority(earlier, earlier.size), point, changes, rules, end)
 }
+
+// The same for a later run, which follows the `known` changes, and has an alarm of the priority
+// `standing` from the earlier runs.
+spec fn due_after(
+  standing: Int,
+  point: Str,
+  known: [Change],
+  changes: [Change],
+  rules: Rules,
+  end: Moment,
+) -> [Notice] {
+  last = changes.last() else return newly_due(standing, point, known, rules, end)
+  earlier = due_after(standing, point, known, changes[..changes.size - 1], rules, last.time)
+  earlier + newly_due(standing_after(standing, earlier), point, known + changes, rules, end)
+}

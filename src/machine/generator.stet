@@ -1,7 +1,7 @@
 // The fault notification state machine of one maintenance point.
 pub module
 
-part spec, due, lemmas
+part spec, due, lemmas, going_on
 
 import cfm { Change, Defect, Notice, PointState, Priority, Standing }
 import ./overlap
@@ -19,6 +19,7 @@ type Generator {
   alarmed_priority: Standing = 0,
   notices: List<Notice> = [],
   applied: ProofOnly<List<Change>> = proof_only([]),
+  first_priority: ProofOnly<Int> = proof_only(0),  // `alarmed_priority` before any of `notices`
 }
   // The state agrees with the changes that have been applied.
   claim if @last_cleared is some(since) { since <= @now }
@@ -44,8 +45,8 @@ type Generator {
   claim every notice in @notices {
     notice.time <= @now and is_justified(notice, @applied, @rules)
   }
-  claim escalates_and_resets(@notices)
-  claim @alarmed_priority == standing_priority(@notices, @notices.size)
+  claim escalates_and_resets(@first_priority, @notices)
+  claim @alarmed_priority == standing_after(@first_priority, @notices)
 
 // Returns the alarms and resets that one point's changes lead to by the time `end`, in order.
 internal fn notices_for(point: Str, changes: [Change], rules: Rules, end: Moment) -> List<Notice> {
@@ -56,6 +57,7 @@ internal fn notices_for(point: Str, changes: [Change], rules: Rules, end: Moment
   start = changes.first()?.time else end
   var generator = Generator { point, rules, now: start }
   generator.replay(changes, end)
+  proof splitting_changes_nothing(point, [], start, changes, rules, end)
   proof due_notices_are_in_order(point, changes, rules, end)
   proof due_notices_are_timely(point, changes, rules, end)
   generator.notices
@@ -69,6 +71,15 @@ internal fn resume(
   rules: Rules,
   end: Moment,
 ) -> List<Notice> {
+  proved require is_in_order_up_to(changes, end)
+  proved require every change in changes { change.time >= state.bookmark.time }
+
+  claim goes_on(result, point, old state, state, changes, rules, end)
+
+  spec before = state
+  spec known = lines_behind(state, 5)
+  proof lines_behind_match(state, 5)
+
   // It starts at the latest line, and not where the earlier run ended, so that a line in between
   // counts at its own time.
   var generator = Generator {
@@ -78,9 +89,15 @@ internal fn resume(
     raised_since: state.raised_since,
     last_cleared: state.last_cleared,
     alarmed_priority: state.alarmed_priority,
+    applied: proof_only(known),
+    first_priority: proof_only(state.alarmed_priority),
   }
 
   generator.replay(changes, end)
+
+  spec notices = generator.notices
+
+  // allow(slow-guard): at most five defects are raised.
   state = PointState {
     bookmark: overlap.moved_past(state.bookmark, changes),
     raised_since: generator.raised_since,
@@ -88,11 +105,35 @@ internal fn resume(
     alarmed_priority: generator.alarmed_priority,
   }
 
+  proof due_after_is_in_order(before.alarmed_priority, point, known, changes, rules, end)
+  prove every history: List<Change> {
+    every stopped: Moment {
+      extends_replay(notices, point, before, state, history, stopped, changes, rules, end)
+    }
+  } by {
+    any_history_will_do(point, before, state, known, history, stopped, changes, rules, end)
+  }
+
   generator.notices
 }
 
 fn Generator.replay(edit self, changes: [Change], end: Moment) {
-  for change in changes {
+  proved require @notices.is_empty() and is_in_order_up_to(changes, end)
+  proved require every change in changes { change.time >= @now }
+
+  claim @applied == old @applied + changes
+  claim @notices == due_after(@first_priority, @point, old @applied, changes, @rules, end)
+
+  for at, change in changes {
+    invariant @applied == old @applied + changes[..at]
+    invariant @now == if at == 0 { old @now } else { changes[at - 1].time }
+    invariant @notices
+      == if at == 0 {
+        []
+      } else {
+        due_after(@first_priority, @point, old @applied, changes[..at - 1], @rules, @now)
+      }
+
     @advance(change.time)
     @apply(change)
   }

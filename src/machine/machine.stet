@@ -55,24 +55,82 @@ pub fn resume(
   rules: Rules,
   end: Moment,
 ) -> Resumed {
-  by_point = changes_by_point(entries, end)
-  for point, changes in by_point {
-    if not states.has(point) and changes.min_by(change => change.time) is some(first) {
-      states[point] = PointState { bookmark: Bookmark { time: first.time } }
+  // Each point goes on from its own state, and its notices keep their order among the others.
+  claim every point: Text {
+    lines = lines_of(point, entries, end)
+    own = notices_of(point, result.notices)
+    match starting_state((old states).get(point), lines) {
+      some(before) => states.get(point) is some(after)
+        and is_resumed(point, own, before, after, lines, rules, end)
+      none => not states.has(point) and own == []
     }
   }
+
+  claim result.notices.sorted((a, b) => is_mailed_before(a, b))
+  claim every notice in result.notices { notice.time <= end }
+
+  by_point = changes_by_point(entries, end)
+  add_new_points(edit states, by_point)
+  spec started = states
 
   // A point's timers run on even if it has no lines.
   var notices = List<Notice>(), passed_over = 0
   for point, edit state in states {
-    in_order = (by_point.get(point) else []).sorted_by(change => change.time)
-    new = overlap.new_changes(state.bookmark, in_order)
-    passed_over += in_order.size - new.size
-    notices.append(generator.resume(point, edit state, new, rules, end))
+    invariant every notice in notices { started.has(notice.point) and not _rest.has(notice.point) }
+    invariant is_in_time_order_by_point(notices)
+    invariant every notice in notices { notice.time <= end }
+    invariant every other: Text { states.has(other) == started.has(other) }
+    invariant every other, before in started {
+      lines = by_point.get(other) else []
+      states.get(other) is some(after)
+        and if _rest.has(other) {
+          identical(after, before)
+        } else {
+          is_resumed(other, notices_of(other, notices), before, after, lines, rules, end)
+        }
+    }
+
+    run = resume_point(point, edit state, by_point.get(point) else [], rules, end)
+    passed_over += run.passed_over
+    proof adding_a_point(point, run.notices, notices)
+    notices.append(run.notices)
   }
 
   sort_for_mailing(edit notices)
   Resumed { notices, passed_over }
+}
+
+// A point that has no state yet starts clear, at its first line.
+fn add_new_points(edit states: Map<Text, PointState>, by_point: Map<Text, List<Change>>) {
+  claim every point: Text {
+    identical(
+      states.get(point),
+      starting_state((old states).get(point), by_point.get(point) else []),
+    )
+  }
+
+  for point, changes in by_point {
+    if not states.has(point) and changes.map(change => change.time).min() is some(time) {
+      states[point] = PointState { bookmark: Bookmark { time } }
+    }
+  }
+}
+
+fn resume_point(
+  point: Str,
+  edit state: PointState,
+  changes: [Change],
+  rules: Rules,
+  end: Moment,
+) -> Resumed {
+  proved require every change in changes { change.time <= end }
+
+  claim is_resumed(point, result.notices, old state, state, changes, rules, end)
+
+  in_order = changes.sorted_by(change => change.time)
+  new = overlap.new_changes(state.bookmark, in_order)
+  notices = generator.resume(point, edit state, new, rules, end)
+  Resumed { notices, passed_over: changes.size - new.size }
 }
 
 // Returns each point's changes up to `end`, in the order given.
@@ -95,6 +153,12 @@ fn changes_by_point(entries: [Entry], end: Moment) -> Map<Text, List<Change>> {
 }
 
 fn sort_for_mailing(edit notices: List<Notice>) {
+  proved require is_in_time_order_by_point(notices)
+
+  claim notices.sorted((a, b) => is_mailed_before(a, b))
+  claim every point: Text { notices_of(point, notices) == notices_of(point, old notices) }
+  claim every notice in notices { (old notices).has(notice) }
+
   // The sort is stable, so an alarm stays ahead of a reset that has the same time.
   notices.sort_by(notice => (notice.time, notice.point[..]))
   proof sort_keeps_each_point(notices, old notices)
@@ -113,6 +177,30 @@ spec fn is_replay_of(
       and keeps_ties(changes, lines, (a, b) => a.time < b.time)
       and generator.keeps_the_rules(notices, point, changes, rules, end)
   }
+}
+
+// Whether a point went on from `before` as it should, with those of the lines that are new.
+spec fn is_resumed(
+  point: Str,
+  notices: [Notice],
+  before: PointState,
+  after: PointState,
+  lines: [Change],
+  rules: Rules,
+  end: Moment,
+) -> Bool {
+  any changes: List<Change> {
+    new = overlap.not_passed_over(before.bookmark, changes)
+    generator.is_in_order_up_to(changes, end)
+      and keeps_ties(changes, lines, (a, b) => a.time < b.time)
+      and generator.goes_on(notices, point, before, after, new, rules, end)
+  }
+}
+
+spec fn starting_state(saved: PointState?, lines: [Change]) -> PointState? {
+  if saved is not none { return saved }
+  time = lines.map(line => line.time).min() else return none
+  PointState { bookmark: Bookmark { time } }
 }
 
 // One point's changes up to `end`, in the order given.

@@ -23,7 +23,7 @@ internal spec fn keeps_the_rules(
       notice.point == point and notice.time <= end and is_justified(notice, changes, rules)
     })
     and is_in_time_order(notices)
-    and escalates_and_resets(notices)
+    and escalates_and_resets(0, notices)
     and is_timely(notices, changes, rules, end)
 }
 
@@ -84,12 +84,18 @@ spec fn standing_priority(notices: [Notice], count: Int) -> Int {
   }
 }
 
+// The priority that stands after the notices, if `first` stood before them.
+spec fn standing_after(first: Int, notices: [Notice]) -> Int {
+  if notices.is_empty() { first } else { standing_priority(notices, notices.size) }
+}
+
 // An alarm outranks the one that stands, and a reset needs one to be standing.
-spec fn escalates_and_resets(notices: [Notice]) -> Bool {
+spec fn escalates_and_resets(first: Int, notices: [Notice]) -> Bool {
   every at in 0..notices.size {
+    standing = if at == 0 { first } else { standing_priority(notices, at) }
     match notices[at].kind {
-      :alarm(defect) => defect.priority > standing_priority(notices, at)
-      :reset => standing_priority(notices, at) > 0
+      :alarm(defect) => defect.priority > standing
+      :reset => standing > 0
     }
   }
 }

@@ -21,10 +21,14 @@ pub fn send_all<E>(notices: [Notice], on_sent: fn(Notice) fails E) fails Stopped
       and every Outbox.send(_) returned answer { answer is :accepted }
   }
 
-  // It succeeds exactly when every notice was accepted, and otherwise says how many were.
-  claim succeeds
-    == (Outbox.send.calls.size == notices.size
-      and every Outbox.send(_) returned answer { answer is :accepted })
+  // It succeeds exactly when every notice was accepted, and otherwise says how many were. That's
+  // unless `on_sent` fails.
+  claim if succeeds or fails Stopped(_) {
+    succeeds
+      == (Outbox.send.calls.size == notices.size
+        and every Outbox.send(_) returned answer { answer is :accepted })
+  }
+
   claim if fails Stopped(stopped) { Outbox.send.calls.size == stopped.sent + 1 }
 
   for sent, notice in notices {

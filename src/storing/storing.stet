@@ -21,6 +21,8 @@ pub data State {
 pub fn State.mark_sent(edit self, count: Size) {
   require count <= @waiting.size
 
+  claim @waiting == (old @waiting)[count..]
+
   for notice in @waiting[..count] {
     match notice.kind {
       :alarm(_) => @sent_alarms[notice.point] = notice
