@@ -3,7 +3,7 @@
 Replays continuity-check logs through a fault notification state machine, one for each maintenance
 point. It mails an alarm when a defect has lasted the alarm time, another for each defect of higher
 priority that does, and a reset once every defect has stayed clear for the reset time. NOTES.md has
-the finer rules, and the open questions about the spec.
+the finer rules.
 
 ## Running it
 Build it with `stet release -o out/cfm-mailer`, and keep the files in out/ together. A dry run prints
@@ -26,24 +26,63 @@ its mail. With `SMTP=log`, as here, the whole mails are shown and not sent:
 | `--lowest-priority 1` | Defects below this priority never alarm |
 | `--until TIME` | Ends the replay at that time, and ignores later lines. Without it, the replay ends at the present |
 | `--skip N` | Leaves out the first N mails, which an earlier run with the same logs and options sent |
+| `--state FILE` | Goes on from the earlier runs that named this file, as described below |
 | `--login` | Signs in to the relay with SMTP_LOGIN, which holds `USER:PASSWORD@HOST` |
 | `--no-tls` | For a relay on this machine. Any other needs TLS, and SSL_CERT_FILE can name your own certificate authority |
 
-The first mail that isn't accepted stops the run, as does Ctrl-C, and the message gives the `--skip`
-to go on with. If it says that the mail "may not have been sent", going on can deliver that one twice.
-Replaying the same logs without `--skip` mails everything again.
+The first mail that isn't accepted stops the run, as does Ctrl-C, and the message says how to go on.
+If it says that the mail "may not have been sent", going on can deliver that one twice.
 
-It exits with 1 for a damaged log, 2 for a wrong option or setting or a log that can't be read, and 3
-for a mail that wasn't accepted. Mailing goes on if the lines can't be printed, as after `| head`, and
-it then exits with 4 once every mail is sent. A dry run just stops there, with 141 for a closed pipe and
-otherwise 101.
+Without `--state`, nothing is kept from one run to the next. Going on takes the `--skip` that the
+message gives, replaying the same logs without it mails everything again, and a reset is only mailed if
+the logs that are given also hold the fault that it ends.
+
+It exits with 1 for a damaged log, 2 for a wrong option or setting, a log that can't be read or a state
+file that can't be used, and 3 for a mail that wasn't accepted. Mailing or marking goes on if the lines
+can't be printed, as after `| head`, and it then exits with 4 once every mail is sent. A dry run or
+`--status` just stops there, with 141 for a closed pipe and otherwise 101.
 
 Without `--until`, a line that's dated after the present is left out, with a warning. The run mails
 what's due, and exits with 5. A later `--until` takes such lines in, but it also runs every point's
 timers on to that time.
 
-Nothing is kept from one run to the next, so a reset is only mailed if the logs that are given also
-hold the fault that it ends.
+## Going on from one run to the next
+Runs that name the same `--state FILE` go on from one another, and a missing file starts every point
+clear. Each point keeps its raised defects, its timers and its standing alarm, so a fault that runs past
+midnight gets its reset. Each run applies its own alarm time, reset time and lowest priority.
+
+    out/cfm-mailer --state cfm.state --mark-sent --until 2026-01-06T00:00:00Z mon.log
+    out/cfm-mailer --state cfm.state --from cfm@example.net --to ops@example.net tue.log
+    out/cfm-mailer --state cfm.state --status
+
+**A point's logs must be given oldest first.** They may repeat, overlap or grow, because a line is
+passed over if it's dated before the latest that earlier runs took for its point, or if it was already
+taken at that very time. Standard error says how many were passed over.
+
+Without `--until`, a run's timers go on to the present, and its mails stand whatever the next log says.
+So if later lines are still to come, end the run where its log ends. Lines after the end are left for a
+later run.
+
+Mails that weren't accepted wait in the file. Run again, with any logs and no `--skip`, and they go
+first. That holds after a kill too, and only the mail that was being sent may go twice. `SMTP=log`
+counts its mails as sent, so use `--dry-run` to try things out.
+
+| With `--state` | What it does |
+|-|-|
+| `--dry-run` | Prints what would be mailed, waiting mails first, and doesn't create or change the file |
+| `--mark-sent` | Prints and saves as a mailing run would, but counts every mail as sent, including those that are waiting. It's for logs that were already mailed, and needs no relay or addresses |
+| `--status` | Takes no logs. Prints the alarm of each point whose last sent notice is one, by name, and then `waiting: N` if mails are waiting |
+
+These are refused with 2, mail nothing and leave the file as it was:
+- A file that's damaged, empty, another program's or unreadable, or that's missing for `--status`.
+- A file that can't be saved. Both it and its folder have to be writable. If that happens midway,
+  mailing stops, and the mail that couldn't be recorded may go twice.
+- Mailing or marking while another run is doing either with that file.
+- `--state` with `--skip`, or with an `--until` after the present.
+- `--mark-sent` or `--status` without `--state`, together, or with `--dry-run`.
+
+The file is saved once in a run, and each mail then adds one byte's write and a sync. Ten thousand
+points and mails take about two seconds with a relay on the same machine, if the disk syncs quickly.
 
 ## The logs
 Each line has a time with its zone (RFC 3339), a maintenance point, a defect, and `raised` or
@@ -64,7 +103,7 @@ Give any number of logs, or `-` for standard input. Their lines are replayed tog
 time. They're held in memory, and a million lines take about 150 MB and under a second.
 
 ## What's proved, and what's tested
-Proved of the replay, for any parsed lines in any order, any number of points, and any timers,
+Proved of a replay without `--state`, for any parsed lines in any order, any number of points, and any timers,
 including 0:
 - Each point is judged by its own lines alone, up to the end of the replay. They're taken in order of
   time, and as given if they have the same time.
@@ -82,7 +121,7 @@ including 0:
 - The notices are in order of time, and then of the point's name. Merging them leaves each point's in
   their order, so a reset never gets ahead of its alarm.
 
-Proved of the mailing:
+Proved of the mailing without `--state`:
 - What's handed to the SMTP code is that replay's notices, under the options' timers, lowest priority
   and `--until`, less the first `--skip`. They go in order, each once, and none goes after one that the
   SMTP code didn't report as accepted.
@@ -91,8 +130,24 @@ Proved of the mailing:
   with 0.
 - Nothing is mailed in a dry run, or if the parser refused a line or a log couldn't be read.
 
-The proofs start at the parsed lines and options, and stop where a notice is handed to the SMTP code.
-They say nothing of a run that's killed or runs out of memory, and they believe `--skip`.
+Proved with `--state`, for any state that was read from the file:
+- Each point goes on from its own state, whether or not it has lines, and a new one starts clear. It
+  gets exactly the notices that its timers and its new lines call for under this run's settings, and
+  none is dated after the present. Which lines are new is defined in src/machine/overlap.stet.
+- The three rules above on alarms and resets still hold, with the saved timers and standing alarm in
+  place of the earlier lines. So a point's first notice is a reset only if an alarm was standing.
+- If a point's earlier runs came to one replay under the same settings, and ended no later than this
+  run does or than its first new line, then with this run they still come to one replay.
+- The new notices are in the same order as above, after the waiting mails. All of them are handed to the
+  code that saves the file before any is mailed.
+- They go in order, each once, and only after all those before were accepted and recorded. Only a mail
+  that was accepted is recorded, and a mailing run succeeds only if all were.
+- Nothing is saved or mailed by `--dry-run` or `--status`, or if the parser refused a line or a log
+  couldn't be read. `--mark-sent` mails nothing.
+
+The proofs start at the parsed lines, options and state, and stop where a notice is handed to the SMTP
+code or the state to the file's. They say nothing of a run that's killed or runs out of memory, and they
+believe `--skip` and `--mark-sent`.
 
 Only tested:
 - Parsing, and that every line of every log reaches the replay.
@@ -100,9 +155,14 @@ Only tested:
 - What's printed, the warning about lines that are dated after the present, which exit code a failure
   has, and the `--skip` that a failed or interrupted run suggests.
 - That an alarm's mail reaches the relay before its reset's, across a failed run and a second one.
+- That the next run reads the state that this one left, through kills, power cuts, a failing disk and
+  runs at the same time, and that a damaged file is refused.
+- Counting the lines that were taken at a point's latest time, and so that a repeated run mails nothing.
+- What `--mark-sent` saves, which alarms `--status` shows, and refusing options that don't go together.
 - The mails' wording, and SMTP, TLS and sign-in, which are tried against a relay on the loopback
   address.
 
-The replay is also tested against a model that counts the seconds.
+The replay is also tested against a model that counts the seconds, in one run and across several.
 
-The code is in three layers, src/parsing, src/machine and src/mailing, which share only src/cfm.
+The code is in four layers, src/parsing, src/machine, src/mailing and src/storing, which share only
+src/cfm.

@@ -94,7 +94,6 @@ internal fn resume(
   }
 
   generator.replay(changes, end)
-
   spec notices = generator.notices
 
   // allow(slow-guard): at most five defects are raised.
