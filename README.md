@@ -134,8 +134,9 @@ Proved with `--state`, for any state that was read from the file:
 - Each point goes on from its own state, whether or not it has lines, and a new one starts clear. It
   gets exactly the notices that its timers and its new lines call for under this run's settings, and
   none is dated after the present. Which lines are new is defined in src/machine/overlap.stet.
-- The three rules above on alarms and resets still hold, with the saved timers and standing alarm in
-  place of the earlier lines. So a point's first notice is a reset only if an alarm was standing.
+- The rules above on when an alarm, a higher alarm and a reset may come still hold, with the saved
+  timers and standing alarm in place of the earlier lines. So a point's first notice is a reset only if
+  an alarm was standing.
 - If a point's earlier runs came to one replay under the same settings, and ended no later than this
   run does or than its first new line, then with this run they still come to one replay.
 - The new notices are in the same order as above, after the waiting mails. All of them are handed to the
