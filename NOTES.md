@@ -1,17 +1,23 @@
 # Notes
 
 ## Open questions about the spec
-None.
+- Should a defect that's still raised when muting ends be alarmed? It is, by the first run that doesn't
+  mute its point, since muting is for one run and the list would otherwise never hear of a link that
+  was left broken. So keep muting a point until a run has taken the lines that clear it.
+- Should muting hold back resets too? The ticket names only alarms, so by rule 5 an alarm that was sent
+  or left waiting before the muting still gets its reset. By rule 4, a muted alarm gets none.
 
 ## Rules that must always hold
 Each maintenance point is judged by itself. With `--state`, these hold across runs. A notice is then
-judged by the lines that had been taken when it was produced, and by that run's settings.
+judged by the lines that had been taken when it was produced, and by that run's settings, which include
+the points that it mutes.
 1. Nobody gets an alarm for a defect that didn't last the whole alarm time, or that's below the lowest
    priority.
 2. Between two resets, each alarm has a higher priority than all those before it.
 3. Nobody is told that a link is clean until every defect has stayed clear for the whole reset time.
 4. A reset is mailed only after its alarm was, even across runs, and only once.
-5. No alarm or reset that's due is left out, and a run that couldn't mail one says so.
+5. No alarm or reset that's due is left out, and a run that couldn't mail one says so. No alarm falls
+   due for a point while it's muted.
 6. A damaged log mails nothing, not even the mails that are waiting.
 7. Unless `--until` says so, no timer runs past the present. With `--state`, it can't say so.
 8. With one state file and the same settings, however the logs are split among runs, oldest first, each
@@ -20,6 +26,8 @@ judged by the lines that had been taken when it was produced, and by that run's 
 9. With a state file, however often a run is repeated, fails or is killed, no due mail is lost, and none
    that's recorded as sent goes again. Only a mail whose acceptance was in doubt may go twice.
 10. A run that's refused mails nothing, and leaves the state file as it was.
+11. No alarm is mailed for a muted point, unless an earlier run left it waiting.
+12. Muting one point never changes another point's mail.
 
 ## Other rules
 - The defects, their order and the default timers are those of IEEE 802.1Q.
@@ -42,6 +50,8 @@ judged by the lines that had been taken when it was produced, and by that run's 
   same time are replayed in the order given.
 - A leap second doesn't count toward a timer. Its lines all have the time of the second after it.
 - Points are told apart by their exact names, which can't hold ASCII spaces or control characters.
+- A muted name is known if any line of the logs has it, even one after the end of the replay. A run
+  that stops at a damaged log doesn't report unknown names.
 - A log counts as damaged if it has a line that can't be parsed.
 - A comment needn't be UTF-8, but one that holds another kind of line end, such as a lone CR, is damage.
 - Mail goes out by time, and then by the point's name, after any that's waiting in the state file. It
@@ -59,6 +69,9 @@ With `--state`:
 - A line after the end of the replay isn't taken, and isn't counted as passed over.
 - A new line that's dated before an earlier run's notice counts at its own time. The notice stands, and
   the point goes on from it, so its next notice may have an earlier date.
+- A muted alarm doesn't count as alarmed, so it holds back no later alarm of any priority. An alarm
+  that comes once the muting has ended is dated the alarm time after its defect was raised, as usual.
+- Muting a point doesn't take the alarm that was sent for it earlier out of `--status`. Its reset does.
 - A mail that the relay accepted, but that couldn't be recorded, is still waiting, and will go twice.
 - `--mark-sent` counts the waiting mails as sent too. So does a run with `SMTP=log`.
 - `--skip 0` is refused like any other `--skip`, and `--status` refuses logs.
