@@ -109,10 +109,10 @@ data Replay { notices: List<Notice>, has_future_lines: Bool }
 fn replay_logs(options: Options) -> Replay {
   // The notices are the state machine's, under the rules that the options give.
   claim if succeeds {
-    any machine.replay(_, _, _) returned notices { notices == result.notices }
+    any machine.replay(_, _, _, _) returned notices { notices == result.notices }
   }
 
-  claim before machine.replay(_, given, end) {
+  claim before machine.replay(_, given, end, _) {
     given.alarm_time == options.alarm_time
       and given.reset_time == options.reset_time
       and given.lowest_priority == options.lowest_priority

@@ -4,12 +4,12 @@ part of main
 // Replays the logs from `state`, whose waiting mails are then followed by the new notices.
 fn resume_logs(options: Options, edit state: State) -> Replay {
   claim if succeeds {
-    result.notices == state.waiting and any machine.resume(_, _, _, _) returned resumed {
+    result.notices == state.waiting and any machine.resume(_, _, _, _, _) returned resumed {
       state.waiting == old state.waiting + resumed.notices
     }
   }
 
-  claim before machine.resume(_, _, given, end) {
+  claim before machine.resume(_, _, given, end, _) {
     given.alarm_time == options.alarm_time
       and given.reset_time == options.reset_time
       and given.lowest_priority == options.lowest_priority
@@ -138,7 +138,7 @@ fn run_with_state(options: Options, path: Path) -> Replay {
   }
 
   // No timer runs past the present, whatever --until says.
-  claim before machine.resume(_, _, _, end) {
+  claim before machine.resume(_, _, _, end, _) {
     any Clock.now() returned now { end <= now }
   }
 

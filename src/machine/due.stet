@@ -26,6 +26,8 @@ spec fn alarm_for(
   rules: Rules,
   end: Moment,
 ) -> Notice? {
+  if rules.is_muted { return none }
+
   since = raised_at(changes, defect) else return none
   if defect.priority < rules.lowest_priority or end - since < rules.alarm_time { return none }
 

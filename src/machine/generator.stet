@@ -8,7 +8,13 @@ import ./overlap
 
 pub type Timer = Duration where it >= 0s
 
-pub data Rules { alarm_time: Timer, reset_time: Timer, lowest_priority: Priority }
+// A muted point raises no alarm. Its timers run as usual, and an alarm that stands is still reset.
+pub data Rules {
+  alarm_time: Timer,
+  reset_time: Timer,
+  lowest_priority: Priority,
+  is_muted: Bool = false,
+}
 
 type Generator {
   point: Text,
@@ -235,7 +241,9 @@ fn Generator.first_alarm_due(self, now: Moment) -> (Defect, Moment)? {
 }
 
 fn Generator.can_alarm(self, defect: Defect) -> Bool {
-  defect.priority >= @rules.lowest_priority and defect.priority > @alarmed_priority
+  not @rules.is_muted
+    and defect.priority >= @rules.lowest_priority
+    and defect.priority > @alarmed_priority
 }
 
 // If a reset is due, returns when the link came clean. A defect that's too minor to alarm still

@@ -81,6 +81,11 @@ test "a reset waits for the whole reset time, and then the same defect can alarm
   expect outcome(fault + [raise(15, :lost_checks)]) == "3 lost-checks, 15 reset, 18 lost-checks"
 }
 
+test "a muted point has no alarm of any priority, and so no reset" {
+  defect = each(Defect.all)
+  expect outcome([raise(0, defect), clear(50, defect)], Rules { ..usual, is_muted: true }) == ""
+}
+
 test "timers of zero run out at once" {
   rules = Rules { ..usual, alarm_time: 0s, reset_time: 0s }
   expect outcome([raise(1, :lost_checks), clear(1, :lost_checks)], rules)

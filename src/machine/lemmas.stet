@@ -76,7 +76,8 @@ proof fn last_alarm_is_highest(
 }
 
 spec fn has_lasted(changes: [Change], defect: Defect, rules: Rules, end: Moment) -> Bool {
-  defect.priority >= rules.lowest_priority
+  not rules.is_muted
+    and defect.priority >= rules.lowest_priority
     and raised_at(changes, defect) is some(since)
     and end - since >= rules.alarm_time
 }

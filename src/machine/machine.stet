@@ -9,10 +9,17 @@ import ./overlap
 
 // Returns every alarm and reset up to and including the time `end`, by time and then by point.
 // The entries may be in any order. Those that have the same time are replayed in the order given.
-pub fn replay(entries: [Entry], rules: Rules, end: Moment) -> List<Notice> {
+// Each point has the same `rules`, except that it's muted if and only if it's in `muted`.
+pub fn replay(
+  entries: [Entry],
+  rules: Rules,
+  end: Moment,
+  muted: Set<Text> = Set(),
+) -> List<Notice> {
   // Each point is judged by its own lines alone, and its notices keep their order among the others.
   claim every point: Text {
-    is_replay_of(point, notices_of(point, result), lines_of(point, entries, end), rules, end)
+    lines = lines_of(point, entries, end)
+    is_replay_of(point, notices_of(point, result), lines, rules_of(point, rules, muted), end)
   }
 
   claim result.sorted((a, b) => is_mailed_before(a, b))
@@ -25,19 +32,28 @@ pub fn replay(entries: [Entry], rules: Rules, end: Moment) -> List<Notice> {
     invariant is_in_time_order_by_point(notices)
     invariant every notice in notices { notice.time <= end }
     invariant every other, lines in by_point {
-      _rest.has(other) or is_replay_of(other, notices_of(other, notices), lines, rules, end)
+      _rest.has(other)
+        or is_replay_of(
+          other,
+          notices_of(other, notices),
+          lines,
+          rules_of(other, rules, muted),
+          end,
+        )
     }
 
     in_order = changes.sorted_by(change => change.time)
-    own = generator.notices_for(point, in_order, rules, end)
-    prove is_replay_of(point, own, changes, rules, end)
+    own_rules = Rules { ..rules, is_muted: muted.has(point) }
+    own = generator.notices_for(point, in_order, own_rules, end)
+    prove is_replay_of(point, own, changes, own_rules, end)
     proof adding_a_point(point, own, notices)
     notices.append(own)
   }
 
   prove every point: Text {
     if not by_point.has(point) {
-      notices_of(point, notices) == [] and is_replay_of(point, [], [], rules, end)
+      notices_of(point, notices) == []
+        and is_replay_of(point, [], [], rules_of(point, rules, muted), end)
     }
   }
 
@@ -54,6 +70,7 @@ pub fn resume(
   entries: [Entry],
   rules: Rules,
   end: Moment,
+  muted: Set<Text> = Set(),
 ) -> Resumed {
   // Each point goes on from its own state, and its notices keep their order among the others.
   claim every point: Text {
@@ -61,7 +78,7 @@ pub fn resume(
     own = notices_of(point, result.notices)
     match starting_state((old states).get(point), lines) {
       some(before) => states.get(point) is some(after)
-        and is_resumed(point, own, before, after, lines, rules, end)
+        and is_resumed(point, own, before, after, lines, rules_of(point, rules, muted), end)
       none => not states.has(point) and own == []
     }
   }
@@ -86,11 +103,13 @@ pub fn resume(
         and if _rest.has(other) {
           identical(after, before)
         } else {
-          is_resumed(other, notices_of(other, notices), before, after, lines, rules, end)
+          own = notices_of(other, notices)
+          is_resumed(other, own, before, after, lines, rules_of(other, rules, muted), end)
         }
     }
 
-    run = resume_point(point, edit state, by_point.get(point) else [], rules, end)
+    own_rules = Rules { ..rules, is_muted: muted.has(point) }
+    run = resume_point(point, edit state, by_point.get(point) else [], own_rules, end)
     passed_over += run.passed_over
     proof adding_a_point(point, run.notices, notices)
     notices.append(run.notices)
@@ -201,6 +220,11 @@ spec fn starting_state(saved: PointState?, lines: [Change]) -> PointState? {
   if saved is not none { return saved }
   time = lines.map(line => line.time).min() else return none
   PointState { bookmark: Bookmark { time } }
+}
+
+// All that a point's rules take from `muted` is whether its own name is there.
+spec fn rules_of(point: Str, rules: Rules, muted: Set<Text>) -> Rules {
+  Rules { ..rules, is_muted: muted.has(point) }
 }
 
 // One point's changes up to `end`, in the order given.

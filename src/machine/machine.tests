@@ -29,9 +29,10 @@ fn Model.pass_second(edit self) {
   @seconds_clear = if @seconds_raised.is_empty() { @seconds_clear + 1 } else { 0 }
 }
 
-fn Model.notify(edit self, alarm: Int, reset: Int, lowest: Int) -> NoticeKind? {
+fn Model.notify(edit self, alarm: Int, reset: Int, lowest: Int, is_muted: Bool) -> NoticeKind? {
   lasting = @seconds_raised.keys().filter(defect => @seconds_raised[defect] >= alarm)
   if lasting.max_by(defect => defect.priority) is some(worst)
+      and not is_muted
       and worst.priority >= lowest
       and @alarmed.all(earlier => worst.priority > earlier.priority) {
     @alarmed.push(worst)
@@ -77,18 +78,20 @@ fn run_models(
   reset: Int,
   lowest: Priority,
   last_second: Int,
+  muted: [Point],
 ) -> List<Notice> {
   var expected = List<Notice>()
   for second in 0..=last_second {
     time = Moment.from_seconds(second)
     for point in Point.all {
       edit model = models[Int(point)]
+      is_muted = muted.has(point)
       model.pass_second()
-      var kinds = [model.notify(alarm, reset, lowest)].filter_map(kind => kind)
+      var kinds = [model.notify(alarm, reset, lowest, is_muted)].filter_map(kind => kind)
       for line in lines {
         if line.second != second or line.point != point { continue }
         model.read(line)
-        if model.notify(alarm, reset, lowest) is some(kind) { kinds.push(kind) }
+        if model.notify(alarm, reset, lowest, is_muted) is some(kind) { kinds.push(kind) }
       }
 
       for kind in kinds {
@@ -102,11 +105,20 @@ fn run_models(
   expected
 }
 
-fn expect_same_as_model(lines: [Line], alarm: Int, reset: Int, lowest: Priority, last_second: Int) {
+fn names(points: [Point]) -> Set<Text> { Set.of(points.map(point => "{point.name}")) }
+
+fn expect_same_as_model(
+  lines: [Line],
+  alarm: Int,
+  reset: Int,
+  lowest: Priority,
+  last_second: Int,
+  muted: [Point] = [],
+) {
   var models = [Model {}, Model {}]
-  expected = run_models(edit models, lines, alarm, reset, lowest, last_second)
+  expected = run_models(edit models, lines, alarm, reset, lowest, last_second, muted)
   rules = Rules { alarm_time: alarm * 1s, reset_time: reset * 1s, lowest_priority: lowest }
-  expect replay(lines.map(entry), rules, Moment.from_seconds(last_second)) == expected
+  expect replay(lines.map(entry), rules, Moment.from_seconds(last_second), names(muted)) == expected
 }
 
 test "matches a model that counts the seconds" (
@@ -117,6 +129,7 @@ test "matches a model that counts the seconds" (
   last_second: LastSecond,
 ) {
   expect_same_as_model(lines, alarm, reset, lowest, last_second)
+  expect_same_as_model(lines, alarm, reset, lowest, last_second, muted: [:a])
 }
 
 // Drawn lines seldom clear the very defect that was raised, at the very time that a timer runs out.
@@ -167,8 +180,14 @@ fn Settings.rules(self) -> Rules {
 // Runs that go on from one another.
 data Runs { states: Map<Text, PointState> = Map() }
 
-fn Runs.next(edit self, lines: [Line], end: LastSecond, settings: Settings = usual) -> Resumed {
-  resume(edit @states, lines.map(entry), settings.rules(), Moment.from_seconds(end))
+fn Runs.next(
+  edit self,
+  lines: [Line],
+  end: LastSecond,
+  settings: Settings = usual,
+  muted: [Point] = [],
+) -> Resumed {
+  resume(edit @states, lines.map(entry), settings.rules(), Moment.from_seconds(end), names(muted))
 }
 
 // Describes each notice by its second and its kind, as in "3 lost-checks, 15 reset".
@@ -213,6 +232,19 @@ test "each run applies its own settings to the timers that are running" {
   expect runs.next([], 4, Settings { ..usual, alarm: 4 }).outcome() == "4 lost-checks"
 }
 
+test "an alarm from before the muting gets its reset, and the muted alarms get none" {
+  var runs = Runs {}
+  expect runs.next([raise(0)], 4).outcome() == "3 lost-checks"
+  expect runs.next([clear(5), raise(12), clear(20)], 22, muted: [:a]).outcome() == "10 reset"
+  expect runs.next([], 34).outcome() == ""
+}
+
+test "a defect that outlasts the muting alarms, though a higher one was muted" {
+  var runs = Runs {}
+  expect runs.next([raise(0), raise(5, :mac_status), clear(9)], 20, muted: [:a]).outcome() == ""
+  expect runs.next([], 20).outcome() == "8 mac-status"
+}
+
 // A run is given the lines up to the second `last`, and with `repeats` the earlier runs' lines too.
 // It ends `later` seconds after that, or at the next line.
 data Split { last: Second, later: Seconds, repeats: Bool }
@@ -240,7 +272,11 @@ test "however the lines are split among runs, each point gets the notices of one
     == whole.sorted_by(notice => notice.point[..])
 }
 
-data Run { lines: List<Line>, end: LastSecond, settings: Settings }
+data Run { lines: List<Line>, end: LastSecond, settings: Settings, mutes_a: Bool }
+
+fn Run.muted(self) -> List<Point> {
+  if @mutes_a { [:a] } else { [] }
+}
 
 test "runs that go on from one another match the model" (given: List<Run>) {
   var runs = Runs {}, models = [Model {}, Model {}]
@@ -251,8 +287,8 @@ test "runs that go on from one another match the model" (given: List<Run>) {
     })
 
     Settings { alarm, reset, lowest } = run.settings
-    notices = run_models(edit models, new, alarm, reset, lowest, run.end)
-    expect runs.next(run.lines, run.end, run.settings)
+    notices = run_models(edit models, new, alarm, reset, lowest, run.end, run.muted())
+    expect runs.next(run.lines, run.end, run.settings, run.muted())
       == Resumed { notices, passed_over: lines.size - new.size }
   }
 }
@@ -262,7 +298,7 @@ test "whatever the runs are given, alarms escalate, a reset follows one, and a r
 ) {
   var runs = Runs {}, standing = Map<Text, Int>()
   for run in given {
-    for notice in runs.next(run.lines, run.end, run.settings).notices {
+    for notice in runs.next(run.lines, run.end, run.settings, run.muted()).notices {
       expect notice.time <= Moment.from_seconds(run.end)
       edit priority = standing.get_or_insert(notice.point, 0)
       if notice.kind is :alarm(defect) {
@@ -275,6 +311,21 @@ test "whatever the runs are given, alarms escalate, a reset follows one, and a r
     }
 
     passed_over = run.lines.count(line => line.second <= run.end)
-    expect runs.next(run.lines, run.end, run.settings) == Resumed { notices: [], passed_over }
+    expect runs.next(run.lines, run.end, run.settings, run.muted())
+      == Resumed { notices: [], passed_over }
+  }
+}
+
+test "a muted point never alarms, and the other's notices and state are as without muting" (
+  given: List<Run>,
+) {
+  var muting = Runs {}, plain = Runs {}
+  for run in given {
+    notices = muting.next(run.lines, run.end, run.settings, run.muted()).notices
+    unmuted = plain.next(run.lines, run.end, run.settings).notices
+    expect not run.mutes_a or notices.all(notice => notice.point == "b" or notice.kind is :reset)
+    expect notices.filter(notice => notice.point == "b")
+      == unmuted.filter(notice => notice.point == "b")
+    expect muting.states.get("b") == plain.states.get("b")
   }
 }

@@ -50,12 +50,14 @@ spec fn is_clean(changes: [Change], moment: Moment) -> Bool {
   every defect: Defect { not is_present(changes, defect, moment) }
 }
 
-// An alarm is for a defect that's serious enough, was raised exactly the alarm time before it, and
-// was present from then on. A reset comes exactly the reset time after the link came clean, with no
-// defect present in between. With a timer of 0, it's the line at `since` that justifies it.
+// An alarm is for a point that isn't muted, and a defect that's serious enough, was raised exactly
+// the alarm time before it, and was present from then on. A reset comes exactly the reset time
+// after the link came clean, with no defect present in between. With a timer of 0, it's the line at
+// `since` that justifies it.
 spec fn is_justified(notice: Notice, changes: [Change], rules: Rules) -> Bool {
   match notice.kind {
-    :alarm(defect) => defect.priority >= rules.lowest_priority
+    :alarm(defect) => not rules.is_muted
+      and defect.priority >= rules.lowest_priority
       and changes.has(Change { time: notice.since, defect, action: :raised })
       and notice.time - notice.since == rules.alarm_time
       and every moment: Moment {
@@ -118,8 +120,8 @@ spec fn sent_by(notices: [Notice], moment: Moment) -> [Notice] {
   notices.filter(notice => notice.time <= moment)
 }
 
-// By `moment`, a defect that has lasted since `start` has an alarm at least as high standing, and a
-// link that has been clean since then has none.
+// By `moment`, a defect that has lasted since `start` has an alarm at least as high standing unless
+// the point is muted, and a link that has been clean since then has none.
 spec fn reports_stretch(
   notices: [Notice],
   changes: [Change],
@@ -132,7 +134,7 @@ spec fn reports_stretch(
   is_reset_owed = moment - start >= rules.reset_time and stays_clean(changes, start, moment)
   (standing == 0 or not is_reset_owed) and every defect: Defect {
     if moment - start >= rules.alarm_time and stays_present(changes, defect, start, moment) {
-      standing >= defect.priority or defect.priority < rules.lowest_priority
+      standing >= defect.priority or defect.priority < rules.lowest_priority or rules.is_muted
     }
   }
 }
