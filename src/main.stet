@@ -15,6 +15,9 @@ import machine/generator { Rules, Timer }
 import mailing/relay { RelayOutbox }
 import storing/state_file
 
+type PointName = Text
+  where parsing.is_point_name(it), "has to be a point's name: one word that can be printed"
+
 // Replays continuity-check logs, and mails each fault alarm and reset through the relay whose
 // HOST:PORT is in the environment variable SMTP.
 data Options {
@@ -25,6 +28,7 @@ data Options {
   alarm_time: Timer = 2.5s,  // how long a defect has to last before it alarms
   reset_time: Timer = 10s,  // how long every defect has to stay clear before a reset
   lowest_priority: Priority = 1,  // defects below this priority never alarm
+  mute: List<PointName>,  // leave out this point's alarms, in this run alone
   until: Moment?,  // end the replay at this time, and not at the present
   skip: Size?,  // leave out the first N mails, which an earlier run sent
   state: cli.File?,  // go on from the earlier runs that named this file
@@ -35,6 +39,7 @@ data Options {
 }
   where status or logs.size > 0, "too few arguments for LOG...: expected at least 1",
     not status or logs.is_empty(), "--status takes no logs",
+    not status or mute.is_empty(), "--mute can't be used with --status",
     state is none or skip is none, "--skip can't be used with --state",
     state is not none or not (mark_sent or status), "--mark-sent and --status need --state",
     not (mark_sent and status) and not (dry_run and (mark_sent or status)),
@@ -46,6 +51,7 @@ Options is cli.Cli {
   from as "--from ADDRESS",
   dry_run as "-n --dry-run",
   lowest_priority as "--lowest-priority N",
+  mute as "--mute POINT",
   skip as "--skip N",
   state as "--state FILE",
   until as "--until TIME"
@@ -86,7 +92,13 @@ fn warn_of_future_lines(entries: [Entry], now: Moment) -> Bool {
 }
 
 // What the state machine is given.
-data Input { entries: List<Entry>, rules: Rules, end: Moment, has_future_lines: Bool }
+data Input {
+  entries: List<Entry>,
+  rules: Rules,
+  end: Moment,
+  muted: Set<Text>,
+  has_future_lines: Bool,
+}
 
 fn read_input(options: Options) -> Input {
   var entries = List<Entry>()
@@ -101,7 +113,11 @@ fn read_input(options: Options) -> Input {
   // A log has a line for every change, so a defect that it leaves raised has lasted until now.
   end = options.until else Clock.now()
   has_future_lines = options.until is none and warn_of_future_lines(entries, end)
-  Input { entries, rules, end, has_future_lines }
+  Input { entries, rules, end, muted: Set.of(options.mute), has_future_lines }
+}
+
+spec fn is_muted(options: Options, point: Str) -> Bool {
+  any name in options.mute { name == point }
 }
 
 data Replay { notices: List<Notice>, has_future_lines: Bool }
@@ -112,10 +128,11 @@ fn replay_logs(options: Options) -> Replay {
     any machine.replay(_, _, _, _) returned notices { notices == result.notices }
   }
 
-  claim before machine.replay(_, given, end, _) {
+  claim before machine.replay(_, given, end, muted) {
     given.alarm_time == options.alarm_time
       and given.reset_time == options.reset_time
       and given.lowest_priority == options.lowest_priority
+      and (every point: Text { muted.has(point) == is_muted(options, point) })
       and (options.until == end or (options.until is none and Clock.now() returned end))
   }
 
@@ -127,7 +144,7 @@ fn replay_logs(options: Options) -> Replay {
   }
 
   input = read_input(options)
-  notices = machine.replay(input.entries, input.rules, input.end)
+  notices = machine.replay(input.entries, input.rules, input.end, input.muted)
   Replay { notices, has_future_lines: input.has_future_lines }
 }
 

@@ -4,7 +4,7 @@ import tasks
 import unix
 import server/scenarios {
   Checkpoint, CommandResult, PeerResponse, becomes_true, start_command, mail_relay_address,
-  run_command, set_peer, write_file,
+  move_clock, run_command, set_peer, write_file,
 }
 
 const day_log = """
@@ -56,6 +56,8 @@ test "every defect alarms by default, under its own name and priority" with scen
     )
     expect preview("-", input: "2020-01-05T08:00:00Z east {label} raised")
       == printed(["2020-01-05T08:00:02.500Z ALARM east: {label} (priority {priority})\n"])
+    expect preview("- --mute east", input: "2020-01-05T08:00:00Z east {label} raised")
+      == printed([])
   })
 }
 
@@ -78,6 +80,7 @@ test "points are told apart by their exact names" with scenarios {
       first_alarm.replace("east", other),
       the_reset.replace("east", other),
     ])
+    expect preview("- --mute {other}", input: log) == printed([first_alarm.replace("east", one)])
   })
 }
 
@@ -288,6 +291,65 @@ test "--skip leaves out the mails that were sent already" with scenarios {
   })
 }
 
+const repair_log = """
+  2026-01-05T08:00:00Z oslo-bergen/1 lost-checks raised
+  2026-01-05T08:01:00Z oslo-bergen/12 mac-status raised
+  2026-01-05T08:02:00Z oslo-bergen/1 cross-connection raised
+  2026-01-05T08:05:00Z oslo-bergen/12 mac-status cleared
+  2026-01-05T09:00:00Z bodo-narvik/3 remote-defect raised
+  """
+
+const oslo_12_alarm = "2026-01-05T08:01:02.500Z ALARM oslo-bergen/12: mac-status (priority 2)\n"
+const oslo_12_reset = "2026-01-05T08:05:10.000Z RESET oslo-bergen/12: all defects clear\n"
+const bodo_alarm = "2026-01-05T09:00:02.500Z ALARM bodo-narvik/3: remote-defect (priority 1)\n"
+
+fn with_repair_log(scene: fn()) {
+  with_tool(() => {
+    move_clock(Moment.from_seconds(1_800_000_000) - Clock.now())  // to January 2027
+    write_file("day.log", repair_log)
+    scene()
+  })
+}
+
+test "a muted point's alarms aren't printed or mailed" with scenarios {
+  with_repair_log(() => {
+    expected = printed([oslo_12_alarm, oslo_12_reset, bodo_alarm])
+    expect preview("--mute oslo-bergen/1 day.log") == expected
+    expect send("--mute oslo-bergen/1 day.log") == expected
+    expect mailed_subjects() == [
+      "ALARM oslo-bergen/12: mac-status (priority 2)",
+      "RESET oslo-bergen/12: all defects clear",
+      "ALARM bodo-narvik/3: remote-defect (priority 1)",
+    ]
+  })
+}
+
+test "--skip doesn't count muted alarms, and a point may be muted twice" with scenarios {
+  with_repair_log(() => {
+    arguments = "--mute bodo-narvik/3 --mute oslo-bergen/1 --mute bodo-narvik/3 day.log"
+    expect preview("{arguments} --skip 1") == printed([oslo_12_reset])
+    expect send("{arguments} --skip 1") == printed([oslo_12_reset])
+    expect send("{arguments} --skip 3") == failed(2, "--skip is 3, but these logs give 2 mails")
+  })
+}
+
+test "a muted point's damaged line stops the run" with scenarios {
+  with_repair_log(() => {
+    write_file("day.log", repair_log + "\n2026-01-05T10:00:00Z oslo-bergen/1 lost-cheks raised\n")
+    expect preview("--mute oslo-bergen/1 day.log")
+      == failed(1, "day.log:6: {parsing.Problem.unknown_defect.message()}")
+  })
+}
+
+test "a muted name that no point could have is refused" with scenarios {
+  with_repair_log(() => {
+    name = each("oslo bergen", "", " ", "oslo\t", "oslo\n", "\u{1b}[2J", "a\u{202e}b")
+    expect send("{each("--dry-run", "")} --mute oslo-bergen/1 --mute '{name}' day.log")
+      == failed(2, "--mute: has to be a point's name: one word that can be printed (see --help)")
+    expect mailed_subjects() == []
+  })
+}
+
 test "a run stops where the relay fails, and can go on from there" with scenarios {
   with_tool(() => {
     sent = each(0..3)
@@ -493,6 +555,7 @@ test "a point's mail is the same with or without another point's lines" (
     alone = preview(arguments, input: log_for(faults.filter(fault => fault.is_east), origin))
     together = preview(arguments, input: log_for(faults, origin))
     expect together.stdout.lines().filter(line => line.contains(" east: ")) == alone.stdout.lines()
+    expect preview("{arguments} --mute west", input: log_for(faults, origin)).stdout == alone.stdout
   })
 }
 

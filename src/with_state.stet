@@ -9,15 +9,16 @@ fn resume_logs(options: Options, edit state: State) -> Replay {
     }
   }
 
-  claim before machine.resume(_, _, given, end, _) {
+  claim before machine.resume(_, _, given, end, muted) {
     given.alarm_time == options.alarm_time
       and given.reset_time == options.reset_time
       and given.lowest_priority == options.lowest_priority
+      and (every point: Text { muted.has(point) == is_muted(options, point) })
       and (options.until == end or (options.until is none and Clock.now() returned end))
   }
 
   input = read_input(options)
-  resumed = machine.resume(edit state.points, input.entries, input.rules, input.end)
+  resumed = machine.resume(edit state.points, input.entries, input.rules, input.end, input.muted)
   if resumed.passed_over > 0 {
     noun = if resumed.passed_over == 1 { "line" } else { "lines" }
     print_message("passed over {resumed.passed_over} {noun} that earlier runs took or went past")

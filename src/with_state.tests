@@ -113,6 +113,9 @@ test "a bad log or option sends no waiting mail, and leaves the file as it was" 
       ("day.log --status", 2),
       ("--status --dry-run", 2),
       ("--status --mark-sent", 2),
+      ("--status --mute east", 2),
+      ("day.log --mute ''", 2),
+      ("day.log --mark-sent --mute 'oslo bergen'", 2),
     )
     expect send_on(arguments).exit_code == exit_code
     expect read_file_bytes("cfm.state") is none
@@ -206,6 +209,16 @@ test "the alarms that were marked as sent get their reset by mail" with scenario
     expect status() == printed([second_alarm])
     expect send_on("day.log") == passed_over("4 lines", [the_reset])
     expect mailed_subjects() == day_subjects[2..]
+  })
+}
+
+test "a muted point's alarms aren't marked as sent, or shown by --status" with scenarios {
+  with_repair_log(() => {
+    expect mark("--mute oslo-bergen/1 day.log")
+      == printed([oslo_12_alarm, oslo_12_reset, bodo_alarm])
+    expect status() == printed([bodo_alarm])
+    expect run_command("--state cfm.state --status --mute bodo-narvik/3")
+      == failed(2, "--mute can't be used with --status (see --help)")
   })
 }
 

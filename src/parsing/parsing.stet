@@ -39,6 +39,12 @@ fn parse_time(text: Str) -> Moment? {
   if is_leap_second { moment - moment.micros().floor_mod(1_000_000) * 1us } else { moment }
 }
 
+// Whether a line could have this as its point. The name goes into mail subjects and onto the
+// terminal.
+pub fn is_point_name(name: Str) -> Bool {
+  not name.is_empty() and not name.chars.any(char => char == ' ' or char.is_unsafe_to_print())
+}
+
 // Returns none for a blank line or a comment.
 pub fn parse_line(line: [u8]) -> Entry? fails Problem {
   content = line.trim()
@@ -53,9 +59,7 @@ pub fn parse_line(line: [u8]) -> Entry? fails Problem {
   text = content.utf8() else fail Problem.not_utf8
   [time_text, point, label, action_name] = text.words().list() else fail Problem.field_count
   moment = parse_time(time_text) else fail Problem.bad_time
-
-  // The name goes into mail subjects and onto the terminal.
-  if point.chars.any(char => char.is_unsafe_to_print()) { fail Problem.bad_point }
+  if not is_point_name(point) { fail Problem.bad_point }
 
   defect = Defect.all.first_where(each => each.label == label) else fail Problem.unknown_defect
   action = Action.from_name(action_name) else fail Problem.unknown_action

@@ -30,6 +30,12 @@ test "says what's wrong with a line" {
   expect parse_line("2027-01-05T08:00:00Z a lost-checks rais") fails :unknown_action
 }
 
+test "a point's name is whatever a line could have as its point" (name: Text) {
+  point = each(name, "", "#1", "-a", "a b", " a", "a\t", "a\u{a0}b", "a\u{202e}b")
+  parsed = parse_line("2027-01-05T08:00:00Z {point} lost-checks raised") catch _ { none }
+  expect is_point_name(point) == (parsed?.point == point)
+}
+
 test "an entry that's written out reads back the same" (ms: u32, defect: Defect, action: Action) {
   entry = Entry { point: "tromsø/7", change: Change { time: Moment.from_ms(ms), defect, action } }
   expect parse_line("{entry.change.time} {entry.point} {defect.label} {action.name}") == entry
