@@ -1,7 +1,7 @@
 // The command: it reads the logs, replays them, and mails each alarm and reset.
 part with_state
 
-import cfm { Entry, Notice, Priority }
+import cfm { Entry, Notice, PointState, Priority }
 import cli
 import io
 import machine
@@ -116,6 +116,22 @@ fn read_input(options: Options) -> Input {
   Input { entries, rules, end, muted: Set.of(options.mute), has_future_lines }
 }
 
+// Warns of each muted name that's in neither the logs nor the `saved` points.
+fn warn_of_unknown_points(input: Input, saved: Map<Text, PointState> = Map()) {
+  if input.muted.is_empty() { return }
+
+  var logged = Set<Text>()
+  for entry in input.entries {
+    if input.muted.has(entry.point) { logged.add(entry.point) }
+  }
+
+  for name in input.muted {
+    if not logged.has(name) and not saved.has(name) {
+      print_message("--mute names an unknown point: {name}")
+    }
+  }
+}
+
 spec fn is_muted(options: Options, point: Str) -> Bool {
   any name in options.mute { name == point }
 }
@@ -144,6 +160,7 @@ fn replay_logs(options: Options) -> Replay {
   }
 
   input = read_input(options)
+  warn_of_unknown_points(input)
   notices = machine.replay(input.entries, input.rules, input.end, input.muted)
   Replay { notices, has_future_lines: input.has_future_lines }
 }

@@ -333,6 +333,30 @@ test "--skip doesn't count muted alarms, and a point may be muted twice" with sc
   })
 }
 
+fn unknown_point(name: Str) -> Text { "cfm-mailer: --mute names an unknown point: {name}\n" }
+
+test "each muted name that isn't in the logs is reported once, and the run goes on" with scenarios {
+  with_repair_log(() => {
+    everything = printed([
+      "2026-01-05T08:00:02.500Z ALARM oslo-bergen/1: lost-checks (priority 3)\n",
+      oslo_12_alarm,
+      "2026-01-05T08:02:02.500Z ALARM oslo-bergen/1: cross-connection (priority 5)\n",
+      oslo_12_reset,
+      bodo_alarm,
+    ])
+    expect preview("--mute oslo-bergen day.log")
+      == CommandResult { ..everything, stderr: unknown_point("oslo-bergen") }
+    expect send("--mute tromsø/7 --mute=-x --mute tromsø/7 day.log")
+      == CommandResult { ..everything, stderr: unknown_point("tromsø/7") + unknown_point("-x") }
+  })
+}
+
+test "a muted name is known even if its lines are after the end" with scenarios {
+  with_repair_log(() => {
+    expect preview("--mute bodo-narvik/3 --until 2026-01-05T08:00:01Z day.log") == printed([])
+  })
+}
+
 test "a muted point's damaged line stops the run" with scenarios {
   with_repair_log(() => {
     write_file("day.log", repair_log + "\n2026-01-05T10:00:00Z oslo-bergen/1 lost-cheks raised\n")

@@ -18,6 +18,7 @@ fn resume_logs(options: Options, edit state: State) -> Replay {
   }
 
   input = read_input(options)
+  warn_of_unknown_points(input, state.points)
   resumed = machine.resume(edit state.points, input.entries, input.rules, input.end, input.muted)
   if resumed.passed_over > 0 {
     noun = if resumed.passed_over == 1 { "line" } else { "lines" }

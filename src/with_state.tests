@@ -222,6 +222,15 @@ test "a muted point's alarms aren't marked as sent, or shown by --status" with s
   })
 }
 
+test "a muted name is known if it's in the logs or the state file" with scenarios {
+  with_tool(() => {
+    expect send_on("day.log --mute east") == printed([])
+    expect send_on("- --mute west --mute north {each("", "--dry-run", "--mark-sent")}")
+      == CommandResult { stderr: unknown_point("north") }
+    expect send_on("- --mute north") == CommandResult { stderr: unknown_point("north") }
+  })
+}
+
 const monday_log = """
   2026-01-05T22:00:00Z oslo/1 lost-checks raised
   2026-01-05T23:00:00Z bergen/2 mac-status raised
