@@ -231,6 +231,45 @@ test "a muted name is known if it's in the logs or the state file" with scenario
   })
 }
 
+test "a muted point's lines are taken, and a fault that ended while muted is never mailed"
+    with scenarios {
+  with_tool(() => {
+    expect send_on("day.log --mute east --until 2020-01-05T08:05:05Z") == printed([])
+    expect send_on("day.log") == passed_over("6 lines")
+    expect mailed_subjects() == []
+  })
+}
+
+test "a fault that outlasts the muting is alarmed by the next run, and then reset" with scenarios {
+  with_tool(() => {
+    expect send_on("day.log --mute east --until 2020-01-05T08:02:00Z") == printed([])
+    expect status() == printed([])
+    expect send_on("day.log") == passed_over("4 lines", [first_alarm, second_alarm, the_reset])
+    expect mailed_subjects() == day_subjects
+  })
+}
+
+test "an alarm that was mailed before the muting stands until its reset is mailed" with scenarios {
+  with_tool(() => {
+    expect send_on("day.log --until 2020-01-05T08:00:30Z") == printed([first_alarm])
+    expect send_on("day.log --mute east --until 2020-01-05T08:02:00Z") == passed_over("3 lines")
+    expect status() == printed([first_alarm])
+    expect send_on("day.log --mute east") == passed_over("4 lines", [the_reset])
+    expect status() == printed([])
+    expect mailed_subjects() == [day_subjects[0], day_subjects[2]]
+  })
+}
+
+test "a muted point's waiting mails still go" with scenarios {
+  with_tool(() => {
+    fail_after_first_alarm()
+    write_file("later.log", "2020-01-06T08:00:00Z east cross-connection raised")
+    expect preview_on("later.log --mute east") == printed([second_alarm, the_reset])
+    expect send_on("later.log --mute east") == printed([second_alarm, the_reset])
+    expect mailed_subjects() == day_subjects
+  })
+}
+
 const monday_log = """
   2026-01-05T22:00:00Z oslo/1 lost-checks raised
   2026-01-05T23:00:00Z bergen/2 mac-status raised
@@ -404,5 +443,42 @@ test "across runs that fail or repeat, each point gets one replay's mails, alarm
     expect has_alarm_before_each_reset(mailed_subjects())
     expect mailed_subjects()
       == preview(arguments).stdout.lines().map(line => "{line.cut(' ').1 else ""}")
+  })
+}
+
+data MutedAttempt { attempt: Attempt, mutes_east: Bool }
+type MutedAttempts = List<MutedAttempt> where it.size <= 4
+
+fn lines_about(text: Str, result: CommandResult) -> List<Text> {
+  result.stdout.lines().filter(line => line.contains(text)).map(line => "{line.cut(' ').1 else ""}")
+}
+
+// Every fault clears in the end, so no alarm may be left standing.
+test "whichever runs mute a point, its alarms and resets pair up, and the other's mail is the same" (
+  faults: Faults,
+  attempts: MutedAttempts,
+  alarm_time: Seconds,
+  reset_time: Seconds,
+) with scenarios {
+  with_tool(() => {
+    write_file("faults.log", log_for(faults))
+    timers = "--alarm-time {alarm_time / 4}s --reset-time {reset_time / 4}s"
+    for MutedAttempt { attempt, mutes_east } in attempts {
+      // No timer runs out by a time before the log, so this prints just the waiting mails.
+      waiting = lines_about("ALARM east", preview_on("- --until {Moment.epoch() - 1s}"))
+      set_peer("smtp", if attempt.is_relay_down { :down } else { :ok }, optional: true)
+      mute = if mutes_east { "--mute east" } else { "" }
+      result = send_on("faults.log {timers} {mute} --until {Moment.epoch() + attempt.end * 2s}")
+      if mutes_east and not attempt.is_relay_down {
+        expect result.exit_code == 0 and lines_about("ALARM east", result) == waiting
+      }
+    }
+
+    set_peer("smtp", :ok, optional: true)
+    expect send_on("faults.log {timers}").exit_code == 0
+    expect has_alarm_before_each_reset(mailed_subjects())
+    expect status() == printed([])
+    expect mailed_subjects().filter(subject => subject.contains(" west: "))
+      == lines_about(" west: ", preview("faults.log {timers}"))
   })
 }

@@ -25,6 +25,14 @@ expected = "".join(
 command = [os.environ["PROGRAM"], "--dry-run", "--alarm-time", "3s", "large.log"]
 assert subprocess.check_output(command, text=True, timeout=120) == expected
 
+# Every other point is muted, and so are as many names that no point has.
+names = [f"mep-{point:04}" for point in range(1, 2 * POINTS, 2)]
+muted = subprocess.run(
+    [*command, *(f"--mute={name}" for name in names)], capture_output=True, text=True, check=True, timeout=120
+)
+assert muted.stdout.splitlines() == expected.splitlines()[::2]
+assert [line.split()[-1] for line in muted.stderr.splitlines()] == names[POINTS // 2:]
+
 # With a state file, the first half of the day and then all of it give the same lines, each once.
 command[1:2] = ["--state", "large.state", "--mark-sent"]
 first = subprocess.check_output([*command, "--until", time(FAULTS * 30 + 10)], text=True, timeout=120)

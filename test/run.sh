@@ -38,6 +38,10 @@ expect_text err 'no such file or folder'
 
 expect_exit 0 "$PROGRAM" --help
 expect_text out usage
+expect_text out '--mute POINT'
+
+# A log can't name a point by bytes that aren't UTF-8.
+expect_exit 2 "$PROGRAM" --dry-run --mute "$(printf 'east\377')" day.log
 
 # A state file may be named by a link, and its lock holds under either name.
 mkdir kept
