@@ -152,6 +152,11 @@ fn replay_logs(options: Options) -> Replay {
       and (options.until == end or (options.until is none and Clock.now() returned end))
   }
 
+  // Nobody hears of a muted point.
+  claim if succeeds {
+    every notice in result.notices { not is_muted(options, notice.point) }
+  }
+
   // Unless the engineer sets the end, nobody is told of a time that hasn't come.
   claim if succeeds and options.until is none {
     any Clock.now() returned now {

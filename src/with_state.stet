@@ -9,6 +9,13 @@ fn resume_logs(options: Options, edit state: State) -> Replay {
     }
   }
 
+  // Any alarm for a muted point is one that an earlier run left waiting.
+  claim if succeeds {
+    every at in (old state.waiting).size..result.notices.size {
+      not is_muted(options, result.notices[at].point) or result.notices[at].kind is :reset
+    }
+  }
+
   claim before machine.resume(_, _, given, end, muted) {
     given.alarm_time == options.alarm_time
       and given.reset_time == options.reset_time

@@ -18,6 +18,10 @@ internal spec fn goes_on(
       and every notice in notices { notice.point == point and notice.time <= end }
   }
 
+  claim if result and rules.is_muted {
+    every notice in notices { notice.kind is :reset }
+  }
+
   // These hold whatever the earlier runs were given, and whatever their settings.
   known = lines_behind(before, 5)
   notices == due_after(before.alarmed_priority, point, known, changes, rules, end)

@@ -22,6 +22,9 @@ pub fn replay(
     is_replay_of(point, notices_of(point, result), lines, rules_of(point, rules, muted), end)
   }
 
+  // Nothing was sent for a muted point, so it has no reset either.
+  claim every notice in result { not muted.has(notice.point) }
+
   claim result.sorted((a, b) => is_mailed_before(a, b))
   claim every notice in result { notice.time <= end }
 
@@ -31,6 +34,7 @@ pub fn replay(
     invariant every notice in notices { by_point.has(notice.point) and not _rest.has(notice.point) }
     invariant is_in_time_order_by_point(notices)
     invariant every notice in notices { notice.time <= end }
+    invariant every notice in notices { not muted.has(notice.point) }
     invariant every other, lines in by_point {
       _rest.has(other)
         or is_replay_of(
@@ -83,6 +87,8 @@ pub fn resume(
     }
   }
 
+  claim every notice in result.notices { not muted.has(notice.point) or notice.kind is :reset }
+
   claim result.notices.sorted((a, b) => is_mailed_before(a, b))
   claim every notice in result.notices { notice.time <= end }
 
@@ -96,6 +102,7 @@ pub fn resume(
     invariant every notice in notices { started.has(notice.point) and not _rest.has(notice.point) }
     invariant is_in_time_order_by_point(notices)
     invariant every notice in notices { notice.time <= end }
+    invariant every notice in notices { not muted.has(notice.point) or notice.kind is :reset }
     invariant every other: Text { states.has(other) == started.has(other) }
     invariant every other, before in started {
       lines = by_point.get(other) else []

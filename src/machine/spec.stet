@@ -13,6 +13,7 @@ internal spec fn keeps_the_rules(
   opaque
 
   claim if changes.is_empty() and notices.is_empty() { result }
+  claim if result and rules.is_muted { notices.is_empty() }
   claim if result {
     is_in_time_order(notices)
       and every notice in notices { notice.point == point and notice.time <= end }
