@@ -24,6 +24,7 @@ its mail. With `SMTP=log`, as here, the whole mails are shown and not sent:
 | `--alarm-time 2.5s` | How long a defect has to last before it alarms |
 | `--reset-time 10s` | How long every defect has to stay clear before a reset |
 | `--lowest-priority 1` | Defects below this priority never alarm |
+| `--mute POINT` | Leaves out that point's alarms in this run, as described below |
 | `--until TIME` | Ends the replay at that time, and ignores later lines. Without it, the replay ends at the present |
 | `--skip N` | Leaves out the first N mails, which an earlier run with the same logs and options sent |
 | `--state FILE` | Goes on from the earlier runs that named this file, as described below |
@@ -84,6 +85,23 @@ These are refused with 2, mail nothing and leave the file as it was:
 The file is saved once in a run, and each mail then adds one byte's write and a sync. Ten thousand
 points and mails take about two seconds with a relay on the same machine, if the disk syncs quickly.
 
+## Muting a point that's being worked on
+Give `--mute POINT` once for each point, with its exact name, or `--mute=POINT` if that starts with a
+dash. Its alarms aren't mailed, printed, counted by `--skip` or shown by `--status`, whatever their
+priority, and they get no reset. Its lines are still read and checked, and `--state` takes them.
+
+    out/cfm-mailer --dry-run --mute oslo-bergen/12 examples/day.log
+
+Muting is for that run alone. With `--state`:
+- Mails that an earlier run left waiting still go.
+- An alarm from before the muting still gets its reset when the link is clean, even in a muted run.
+- A defect that's still raised is alarmed by the next run that doesn't mute its point. So keep muting a
+  point until a run has taken the lines that clear it.
+
+If a name is in neither the logs nor the state file, standard error says `unknown point` and the name,
+and the run goes on. A name that no point could have, such as an empty one or one with a space, is
+refused with 2, and so is `--mute` with `--status`.
+
 ## The logs
 Each line has a time with its zone (RFC 3339), a maintenance point, a defect, and `raised` or
 `cleared`, with spaces or tabs between them. Blank lines and lines that start with `#` are skipped.
@@ -116,15 +134,16 @@ including 0:
 - Among a point's notices, a reset comes only straight after an alarm. It comes exactly the reset time
   after a line that left the link clean, with no defect present in between.
 - At every moment of the replay, a defect of at least the lowest priority that has lasted the alarm
-  time has an alarm of its priority or higher standing, and a link that has been clean for the reset
-  time has none.
+  time has an alarm of its priority or higher standing, unless its point is muted, and a link that has
+  been clean for the reset time has none.
+- A muted point gets no alarm or reset. Whether other points are muted has no part in what a point gets.
 - The notices are in order of time, and then of the point's name. Merging them leaves each point's in
   their order, so a reset never gets ahead of its alarm.
 
 Proved of the mailing without `--state`:
-- What's handed to the SMTP code is that replay's notices, under the options' timers, lowest priority
-  and `--until`, less the first `--skip`. They go in order, each once, and none goes after one that the
-  SMTP code didn't report as accepted.
+- What's handed to the SMTP code is that replay's notices, under the options' timers, lowest priority,
+  muted points and `--until`, less the first `--skip`. They go in order, each once, and none goes after
+  one that the SMTP code didn't report as accepted.
 - Without `--until`, the replay ends at this machine's present time, and no notice is dated after it.
 - Except in a dry run, a run succeeds only if all of them were accepted. A run that fails doesn't exit
   with 0.
@@ -137,6 +156,8 @@ Proved with `--state`, for any state that was read from the file:
 - The rules above on when an alarm, a higher alarm and a reset may come still hold, with the saved
   timers and standing alarm in place of the earlier lines. So a point's first notice is a reset only if
   an alarm was standing.
+- No new alarm is for a point that `--mute` names. Whether other points are muted has no part in what a
+  point gets.
 - If a point's earlier runs came to one replay under the same settings, and ended no later than this
   run does or than its first new line, then with this run they still come to one replay.
 - The new notices are in the same order as above, after the waiting mails. All of them are handed to the
@@ -153,6 +174,7 @@ believe `--skip` and `--mark-sent`.
 Only tested:
 - Parsing, and that every line of every log reaches the replay.
 - The defects' names and priorities, reading the options, and their defaults.
+- Which names `--mute` refuses, and which it reports as unknown.
 - What's printed, the warning about lines that are dated after the present, which exit code a failure
   has, and the `--skip` that a failed or interrupted run suggests.
 - That an alarm's mail reaches the relay before its reset's, across a failed run and a second one.
