@@ -121,58 +121,61 @@ Give any number of logs, or `-` for standard input. Their lines are replayed tog
 time. They're held in memory, and a million lines take about 150 MB and under a second.
 
 ## What's proved, and what's tested
-Proved of a replay without `--state`, for any parsed lines in any order, any number of points, and any timers,
-including 0:
+Proved of a replay without `--state`, for any parsed lines in any order, any number of points, and any
+timers, including 0:
 - Each point is judged by its own lines alone, up to the end of the replay. They're taken in order of
   time, and as given if they have the same time.
-- A point gets exactly the alarms and resets that its lines call for, each at its exact time. What
-  they call for is defined in src/machine/due.stet. The next four rules are proved as well, in their
-  own terms, as a check on that definition.
-- An alarm is for a defect of at least the lowest priority, which a line raised exactly the alarm time
-  before, and which was present in between.
+- A point gets exactly the alarms and resets (its *notices*) that its lines call for, each at its exact
+  time. What they call for is defined in src/machine/due.stet. The next four rules are proved
+  separately, as a check on that definition.
+- An alarm is for a defect of at least the lowest priority. It comes exactly the alarm time after a line
+  raised that defect, which was present in between.
 - Between two resets, each alarm has a higher priority than the one before.
 - Among a point's notices, a reset comes only straight after an alarm. It comes exactly the reset time
   after a line that left the link clean, with no defect present in between.
-- At every moment of the replay, a defect of at least the lowest priority that has lasted the alarm
-  time has an alarm of its priority or higher standing, unless its point is muted, and a link that has
-  been clean for the reset time has none.
-- A muted point gets no alarm or reset. Whether other points are muted has no part in what a point gets.
-- The notices are in order of time, and then of the point's name. Merging them leaves each point's in
-  their order, so a reset never gets ahead of its alarm.
+- Nothing is late. Once a defect of at least the lowest priority has lasted the alarm time, an alarm of
+  its priority or higher stands, unless its point is muted. Once a link has been clean for the reset
+  time, no alarm stands.
+- A muted point gets no alarm or reset, and muting it doesn't change another point's notices.
+- The notices are in order of time, and then of the point's name. A reset never gets ahead of its alarm.
 
 Proved of the mailing without `--state`:
-- What's handed to the SMTP code is that replay's notices, under the options' timers, lowest priority,
-  muted points and `--until`, less the first `--skip`. They go in order, each once, and none goes after
-  one that the SMTP code didn't report as accepted.
+- The mails are that replay's notices, less the first `--skip`. The replay uses the options' timers,
+  lowest priority, muted points and `--until`.
+- They go in order, each once, and none goes after one that wasn't accepted.
 - Without `--until`, the replay ends at this machine's present time, and no notice is dated after it.
-- Except in a dry run, a run succeeds only if all of them were accepted. A run that fails doesn't exit
+- Except in a dry run, a run succeeds only if all its mails were accepted. A run that fails doesn't exit
   with 0.
-- Nothing is mailed in a dry run, or if the parser refused a line or a log couldn't be read.
+- Nothing is mailed in a dry run, or if a line was found to be damaged or a log to be unreadable.
 
-Proved with `--state`, for any state that was read from the file:
+Proved of a replay with `--state`, for any state and options that it's given. That it's given the file's
+state and this run's options, and that the points' new state is what's saved, is only tested.
 - Each point goes on from its own state, whether or not it has lines, and a new one starts clear. It
-  gets exactly the notices that its timers and its new lines call for under this run's settings, and
-  none is dated after the present. Which lines are new is defined in src/machine/overlap.stet.
+  gets exactly the notices that its timers and its new lines call for, and none is dated after the
+  present. Which lines are new is defined in src/machine/overlap.stet.
 - The rules above on when an alarm, a higher alarm and a reset may come still hold, with the saved
   timers and standing alarm in place of the earlier lines. So a point's first notice is a reset only if
   an alarm was standing.
-- No new alarm is for a point that `--mute` names. Whether other points are muted has no part in what a
-  point gets.
-- If a point's earlier runs came to one replay under the same settings, and ended no later than this
-  run does or than its first new line, then with this run they still come to one replay.
-- The new notices are in the same order as above, after the waiting mails. All of them are handed to the
-  code that saves the file before any is mailed.
+- A muted point gets no new alarm, and muting it doesn't change another point's notices.
+- Several runs give a point the same notices as one replay of the lines that they took as new. For that,
+  they need the same settings and muting, and none may end later than the next run's end or that
+  point's next new line.
+- The new notices come after the waiting mails, in order of time and then of the point's name.
+
+Proved of the mailing with `--state`:
+- All the mails are handed to the code that saves the file before any is sent.
 - They go in order, each once, and only after all those before were accepted and recorded. Only a mail
   that was accepted is recorded, and a mailing run succeeds only if all were.
-- Nothing is saved or mailed by `--dry-run` or `--status`, or if the parser refused a line or a log
-  couldn't be read. `--mark-sent` mails nothing.
+- Nothing is saved or mailed by `--dry-run` or `--status`, or if a line was found to be damaged or a log
+  to be unreadable. `--mark-sent` mails nothing.
 
-The proofs start at the parsed lines, options and state, and stop where a notice is handed to the SMTP
-code or the state to the file's. They say nothing of a run that's killed or runs out of memory, and they
-believe `--skip` and `--mark-sent`.
+The proofs start at the parsed lines, options and state. They stop where a mail is handed to the SMTP
+code, or the state to the code that saves it, and they believe what that code reports. They say nothing
+of a run that's killed or runs out of memory. They also believe `--mark-sent` and `--skip`, so changing
+`--mute` while you go on with `--skip` can lose or repeat another point's mail.
 
 Only tested:
-- Parsing, and that every line of every log reaches the replay.
+- Parsing, noticing that a log can't be read, and that every line of every log reaches the replay.
 - The defects' names and priorities, reading the options, and their defaults.
 - Which names `--mute` refuses, and which it reports as unknown.
 - What's printed, the warning about lines that are dated after the present, which exit code a failure
@@ -180,7 +183,8 @@ Only tested:
 - That an alarm's mail reaches the relay before its reset's, across a failed run and a second one.
 - That the next run reads the state that this one left, through kills, power cuts, a failing disk and
   runs at the same time, and that a damaged file is refused.
-- Counting the lines that were taken at a point's latest time, and so that a repeated run mails nothing.
+- Counting the lines that were taken at a point's latest time, which keeps a repeated run from mailing
+  again. If two logs in one run both repeat such a line, the second copy counts as new.
 - What `--mark-sent` saves, which alarms `--status` shows, and refusing options that don't go together.
 - The mails' wording, and SMTP, TLS and sign-in, which are tried against a relay on the loopback
   address.
