@@ -57,3 +57,67 @@ Each was seen, and exits with 0 unless it says otherwise. The worst come first.
    `--state` also takes the last. Should a repeat be refused?
 10. **A hard link to the state file goes stale at the next save.** Two runs, one under each name, sent
     the same ten mails. Symbolic links work. A mistyped `--state` also starts afresh without a word.
+
+## 2027-01-07, at 0201d16
+**Two bugs found,** both in rare situations. This review looked where the one above didn't.
+
+### Bugs
+1. **A run that's refused because the state file couldn't be saved may have changed it, and dropped a
+   waiting mail.** a.log has `2026-01-05T08:00:00Z a lost-checks raised`, and b.log has
+   `2026-01-06T08:00:00Z b lost-checks raised`. The relay is down, and strace stands in for a disk that
+   fails a sync:
+
+       SMTP=127.0.0.1:1 cfm-mailer --no-tls --from cfm@example.net --to ops@example.net --state s a.log
+       cfm-mailer --state s --status    # waiting: 1
+       strace -f -o /dev/null -e inject=fsync:error=ENOSPC:when=3 cfm-mailer --state s --mark-sent b.log
+       cfm-mailer --state s --status
+
+   - **Right:** the third command exits with 2, so the status should still be `waiting: 1`. NOTES.md's
+     rule 10 and README.md both say that a refused run leaves the file as it was.
+   - **Seen:** it prints no notice, says `couldn't read or save the state file "s": the disk is full`,
+     and exits with 2. Yet the status then shows both alarms as sent, and nothing waiting. Neither was
+     ever mailed or printed, and `--dry-run a.log b.log` now gives no mail. EIO does the same.
+   - A mailing run that's refused in that way has also taken its lines, but its mails are left waiting.
+     If there was no file, a refused run can leave a new one.
+   - Standard error also gets a line that's meant for a programmer: "To handle that, call Disk.close."
+2. **An `--until` within a leap second ends the replay up to a second late, and can give a false alarm.**
+   sat.log has `2016-12-31T23:59:58Z a lost-checks raised`, and sun.log has
+   `2017-01-01T00:00:00.2Z a lost-checks cleared`.
+
+       cfm-mailer --state s --mark-sent --until 2016-12-31T23:59:60.999Z sat.log
+       cfm-mailer --state s --mark-sent sun.log
+
+   - **Right:** no notice, as from one replay of both logs (rule 8). NOTES.md says that a leap second
+     doesn't count toward a timer, so the defect had lasted 2 s when the first run ended.
+   - **Seen:** the first run gives an ALARM dated 2017-01-01T00:00:00.500Z, which is after its end, and
+     the second gives its RESET. Without `--state`, that `--until` also takes in a line dated
+     00:00:00.2. `--until 2017-01-01T00:00:00Z` gives the right answer.
+
+### What was tried
+All of it was with the built program, and showed nothing else wrong.
+- An I/O error, and then a SIGKILL, at each of 474 system calls of mailing and marking runs, with and
+  without an earlier state file. A second run always finished the job, in order, with at most one mail
+  twice and no stray file.
+- The build from before `--mute` against this one, over 400 histories of four runs, going on from the
+  old build's state files. Every output and exit code agreed.
+- Relays that pipeline, limit the mails on a connection, drop an idle one, know only HELO, refuse at
+  each step or give odd replies. STARTTLS with 10,000 mails, which took 7 s, both kinds of sign-in, and
+  odd passwords and addresses. The mails' subjects and bodies were decoded and compared with odd names.
+- `nohup`, a run that's suspended, output that's blocked or non-blocking, and closed standard streams.
+  `--status` was run 370 times during one mailing, and always added up.
+- Odd forms of each option and of times, byte-order marks, UTF-16 and NUL bytes. A state file's mode
+  and owner, a name of 255 bytes, and `flock` on its folder. README.md's first two examples, with a
+  release build.
+
+### More gaps for the owner to decide
+Each was seen, and exits with 0.
+
+11. **Gap 1 doesn't need `--state` or a second run.** `--dry-run full.log part.log` gives the false alarm,
+    and `part.log full.log` doesn't. So comparing each log with the taken lines wouldn't be a whole cure.
+12. **With `--state`, one line from a clock that was ahead hides the point's later faults.** Monday's log
+    has a line that's wrongly dated Wednesday, and is replayed on Thursday, so there's no warning.
+    Tuesday's fault then gets no alarm, and standard error only says `passed over`. Unlike in gap 7, the
+    logs were given oldest first. Should a line that's older than the latest one taken get its own warning?
+13. **A crash in the middle of a comment can hide the next line.** If `# started` is followed by NUL
+    bytes, as a power cut can leave, and then by a `raised` line with no line feed between, there's no
+    alarm and no message. NUL bytes on a line of their own count as damage. Should they in a comment too?
