@@ -1,11 +1,7 @@
 # Notes
 
 ## Open questions about the spec
-- Should a defect that's still raised when muting ends be alarmed? It is, by the first run that doesn't
-  mute its point, since muting is for one run and the list would otherwise never hear of a link that
-  was left broken. So keep muting a point until a run has taken the lines that clear it.
-- Should muting hold back resets too? The ticket names only alarms, so by rule 5 an alarm that was sent
-  or left waiting before the muting still gets its reset. By rule 4, a muted alarm gets none.
+None.
 
 ## Rules that must always hold
 Each maintenance point is judged by itself. With `--state`, these hold across runs. A notice is then
@@ -28,6 +24,9 @@ the points that it mutes.
 10. A run that's refused mails nothing, and leaves the state file as it was.
 11. No alarm is mailed for a muted point, unless an earlier run left it waiting.
 12. Muting one point never changes another point's mail.
+13. A defect that's still raised when muting ends is alarmed by the next run that doesn't mute its point,
+    with its own date: the alarm time after it was raised.
+14. Muting doesn't hold back the reset of an earlier alarm.
 
 ## Other rules
 - The defects, their order and the default timers are those of IEEE 802.1Q.
@@ -69,8 +68,7 @@ With `--state`:
 - A line after the end of the replay isn't taken, and isn't counted as passed over.
 - A new line that's dated before an earlier run's notice counts at its own time. The notice stands, and
   the point goes on from it, so its next notice may have an earlier date.
-- A muted alarm doesn't count as alarmed, so it holds back no later alarm of any priority. An alarm
-  that comes once the muting has ended is dated the alarm time after its defect was raised, as usual.
+- A muted alarm doesn't count as alarmed, so it holds back no later alarm of any priority.
 - Muting a point doesn't take the alarm that was sent for it earlier out of `--status`. Its reset does.
 - A mail that the relay accepted, but that couldn't be recorded, is still waiting, and will go twice.
 - `--mark-sent` counts the waiting mails as sent too. So does a run with `SMTP=log`.
