@@ -120,6 +120,58 @@ test "a line that appears twice is replayed twice" with scenarios {
   })
 }
 
+const full_log = """
+  2026-01-05T07:00:00Z b lost-checks raised
+  2026-01-05T08:00:00Z a lost-checks raised
+  2026-01-05T08:00:00Z b lost-checks cleared
+  2026-01-05T08:00:00Z a lost-checks cleared
+  2026-01-05T08:00:00Z b lost-checks raised
+  """
+
+const b_alarm = "2026-01-05T07:00:02.500Z ALARM b: lost-checks (priority 3)\n"
+
+// part.log is an earlier copy of full.log, which ends between lines of one time.
+fn with_overlapping_logs(scene: fn()) {
+  with_tool(() => {
+    move_clock(Moment.from_seconds(1_800_000_000) - Clock.now())  // to January 2027
+    write_file("full.log", full_log)
+    write_file("part.log", full_log.lines()[..3].join("\n"))
+    scene()
+  })
+}
+
+test "an earlier copy of a log adds no alarm or reset" with scenarios {
+  with_overlapping_logs(() => {
+    expect preview(each("full.log part.log", "part.log full.log")) == printed([b_alarm])
+  })
+}
+
+test "a copy is judged point by point, and may be among other lines or in another zone"
+    with scenarios {
+  with_overlapping_logs(() => {
+    one = """
+      2026-01-05T08:00:00Z a mac-status raised
+      2026-01-05T08:00:00Z b lost-checks raised
+      2026-01-05T08:00:00Z c lost-checks raised
+      2026-01-05T08:00:00Z c mac-status raised
+      2026-01-05T08:00:00Z c lost-checks cleared
+      2026-01-05T09:00:00Z a lost-checks cleared
+      """
+    two = """
+      2026-01-05T09:00:00+01:00 a lost-checks raised
+      2026-01-05T09:00:00+01:00 b lost-checks cleared
+      2026-01-05T09:00:00+01:00 c lost-checks raised
+      2026-01-05T09:00:00+01:00 c mac-status raised
+      """
+    write_file("one.log", one)
+    write_file("two.log", two)
+    expect preview("one.log two.log") == printed([
+      "2026-01-05T08:00:02.500Z ALARM a: lost-checks (priority 3)\n",
+      "2026-01-05T08:00:02.500Z ALARM c: mac-status (priority 2)\n",
+    ])
+  })
+}
+
 test "merges several logs by time" with scenarios {
   with_tool(() => {
     write_file("early.log", day_log.lines()[..5].join("\r\n"))

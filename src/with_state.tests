@@ -44,6 +44,14 @@ test "a fault that's alarmed in one run is reset in the next, and not mailed aga
   })
 }
 
+test "an earlier copy of a log that was taken adds no notice, and isn't counted" with scenarios {
+  with_overlapping_logs(() => {
+    expect mark("full.log") == printed([b_alarm])
+    expect mark("part.log full.log") == passed_over("5 lines")
+    expect status() == printed([b_alarm])
+  })
+}
+
 test "a line that's dated after the present is taken once its time has come" with scenarios {
   with_tool(() => {
     time = Clock.now() + 1h
