@@ -454,6 +454,50 @@ test "across runs that fail or repeat, each point gets one replay's mails, alarm
   })
 }
 
+// With so few points, times and defects, many lines tie, and their order matters.
+data TiedLine { is_east: Bool, is_late: Bool, is_serious: Bool, is_raised: Bool }
+type TiedLines = List<TiedLine> where it.size <= 12
+
+fn TiedLine.text(self) -> Text {
+  time = Moment.epoch() + if @is_late { 1m } else { 0s }
+  point = if @is_east { "east" } else { "west" }
+  defect = if @is_serious { "lost-checks" } else { "mac-status" }
+  "{time} {point} {defect} {if @is_raised { "raised" } else { "cleared" }}\n"
+}
+
+// A copy of the lines between two places in a log, which is given before that log or after it.
+data Stretch { start: Seconds, length: Seconds, is_given_first: Bool }
+type Stretches = List<Stretch> where 1 <= it.size <= 4
+
+test "a log with copies of any stretches of it gives the same mail as that log alone" (
+  lines: TiedLines,
+  stretches: Stretches,
+  has_timers: Bool,
+) with scenarios {
+  with_tool(() => {
+    texts = lines.map(line => line.text())
+    write_file("whole.log", texts.join(""))
+    var logs = "whole.log"
+    for at, stretch in stretches {
+      name = "copy-{at}.log"
+      write_file(
+        name,
+        texts[stretch.start % (texts.size + 1)..].first_items(stretch.length).join(""),
+      )
+      logs = if stretch.is_given_first { "{name} {logs}" } else { "{logs} {name}" }
+    }
+
+    timers = if has_timers { "" } else { "--alarm-time 0s --reset-time 0s" }
+    alone = preview("{timers} whole.log")
+    expect preview("{timers} {logs}") == alone
+    expect send_on("{timers} {logs}") == alone
+
+    // Once the log has been taken, they add nothing to it.
+    expect preview_on("{timers} {logs}") == preview_on("{timers} whole.log")
+    expect preview_on("{timers} {logs}").stdout == ""
+  })
+}
+
 data MutedAttempt { attempt: Attempt, mutes_east: Bool }
 type MutedAttempts = List<MutedAttempt> where it.size <= 4
 
