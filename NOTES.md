@@ -27,6 +27,8 @@ the points that it mutes.
 13. A defect that's still raised when muting ends is alarmed by the next run that doesn't mute its point,
     with its own date: the alarm time after it was raised.
 14. Muting doesn't hold back the reset of an earlier alarm.
+15. A log given with copies of any stretches of its lines, in any order, gives the same mail as that log
+    alone.
 
 ## Other rules
 - The defects, their order and the default timers are those of IEEE 802.1Q.
@@ -47,6 +49,8 @@ the points that it mutes.
 - Clearing a defect and raising it again starts its timer again, even if both lines have one time.
 - The lines' times decide their order, even within one log, to the microsecond. Lines that have the
   same time are replayed in the order given.
+- Copies are left out first, so they aren't counted as passed over, or as dated after the present. They're
+  told by the times that were read, whatever the zone. Lines that repeat within one log aren't copies.
 - A leap second doesn't count toward a timer. Its lines all have the time of the second after it.
 - Points are told apart by their exact names, which can't hold ASCII spaces or control characters.
 - A muted name is known if any line of the logs has it, even one after the end of the replay. A run

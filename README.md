@@ -120,6 +120,14 @@ Lines end with LF or CR LF.
 Give any number of logs, or `-` for standard input. Their lines are replayed together in order of
 time. They're held in memory, and a million lines take about 150 MB and under a second.
 
+The logs of a run may overlap, with or without `--state`. A log's lines for one point and one time are a
+copy if another single log has them all in the same order, though perhaps among others. Copies are left
+out silently, and of identical ones, the first log's count.
+
+**A log that's split between lines of one time can look like a copy,** and its lines of that time are
+then lost. If one part ends with `raised` and `cleared`, and the next starts with `raised` at that same
+time, the defect is taken to be clear. So join such logs first, as with `cat`.
+
 ## What's proved, and what's tested
 Proved of a replay without `--state`, for any parsed lines in any order, any number of points, and any
 timers, including 0:
@@ -175,7 +183,8 @@ of a run that's killed or runs out of memory. They also believe `--mark-sent` an
 `--mute` while you go on with `--skip` can lose or repeat another point's mail.
 
 Only tested:
-- Parsing, noticing that a log can't be read, and that every line of every log reaches the replay.
+- Parsing, noticing that a log can't be read, leaving out copies, and that every other line of every log
+  reaches the replay.
 - The defects' names and priorities, reading the options, and their defaults.
 - Which names `--mute` refuses, and which it reports as unknown.
 - What's printed, the warning about lines that are dated after the present, which exit code a failure
@@ -184,7 +193,7 @@ Only tested:
 - That the next run reads the state that this one left, through kills, power cuts, a failing disk and
   runs at the same time, and that a damaged file is refused.
 - Counting the lines that were taken at a point's latest time, which keeps a repeated run from mailing
-  again. If two logs in one run both repeat such a line, the second copy counts as new.
+  again.
 - What `--mark-sent` saves, which alarms `--status` shows, and refusing options that don't go together.
 - The mails' wording, and SMTP, TLS and sign-in, which are tried against a relay on the loopback
   address.

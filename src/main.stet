@@ -11,6 +11,7 @@ import smtp
 import sockets
 import storing { State }
 import system
+import machine/copies
 import machine/generator { Rules, Timer }
 import mailing/relay { RelayOutbox }
 import storing/state_file
@@ -101,8 +102,13 @@ data Input {
 }
 
 fn read_input(options: Options) -> Input {
-  var entries = List<Entry>()
-  for log in options.logs { read_log(log, edit entries) }
+  var entries = List<Entry>(), log_numbers = List<Size>()
+  for number, log in options.logs {
+    read_log(log, edit entries)
+    log_numbers.grow_to(entries.size, number)
+  }
+
+  copies.leave_out(edit entries, log_numbers)
 
   rules = Rules {
     alarm_time: options.alarm_time,

@@ -172,6 +172,13 @@ test "a copy is judged point by point, and may be among other lines or in anothe
   })
 }
 
+test "a copy isn't counted among the lines that are dated after the present" with scenarios {
+  with_tool(() => {
+    write_file("ahead.log", day_log.replace("2020", "9999"))
+    expect preview("ahead.log ahead.log") == preview("ahead.log")
+  })
+}
+
 test "merges several logs by time" with scenarios {
   with_tool(() => {
     write_file("early.log", day_log.lines()[..5].join("\r\n"))

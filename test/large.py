@@ -25,6 +25,21 @@ expected = "".join(
 command = [os.environ["PROGRAM"], "--dry-run", "--alarm-time", "3s", "large.log"]
 assert subprocess.check_output(command, text=True, timeout=120) == expected
 
+# A copy of the first half, which ends between the lines of one fault, adds nothing.
+with open("large.log") as log, open("half.log", "w") as half:
+    half.writelines(log.readlines()[:POINTS * FAULTS + 1])
+assert subprocess.check_output([*command, "half.log"], text=True, timeout=120) == expected
+
+# Nor do 2,000 earlier copies of a log whose lines all have one time.
+blip = [f"{time(0)} mep-0000 lost-checks {action}\n" for action in ["raised", "cleared"]]
+names = [f"copy-{number}.log" for number in range(2000)]
+for number, name in enumerate(names):
+    with open(name, "w") as copy:
+        copy.writelines(blip * (number % 100) + blip[:1])
+with open("tied.log", "w") as log:
+    log.writelines(blip * 250_000)
+assert subprocess.check_output([*command[:-1], "tied.log", *names], text=True, timeout=120) == ""
+
 # Every other point is muted, and so are as many names that no point has.
 names = [f"mep-{point:04}" for point in range(1, 2 * POINTS, 2)]
 muted = subprocess.run(
