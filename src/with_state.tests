@@ -136,6 +136,33 @@ test "a bad log or option sends no waiting mail, and leaves the file as it was" 
   })
 }
 
+fn send_through(relay: Str, arguments: Str) -> CommandResult {
+  run_command("SMTP={relay} --from cfm@example.net --to ops@example.net {arguments}")
+}
+
+test "SMTP=log is refused with a state file, and the real run still mails" with scenarios {
+  with_tool(() => {
+    advice = "so it can't be used with --state. To try things out, use --dry-run"
+    expect send_through("log", "--state cfm.state day.log {each("", "--no-tls", "--login")}")
+      == failed(2, "SMTP=log sends nothing, {advice}")
+    expect read_file_bytes("cfm.state") is none
+    expect send_on("day.log").exit_code == 0 and mailed_subjects() == day_subjects
+  })
+}
+
+test "SMTP=log is allowed where no mail would be recorded as accepted" with scenarios {
+  with_tool(() => {
+    day = printed([first_alarm, second_alarm, the_reset])
+    shown = send_through("log", "day.log")
+    expect shown.exit_code == 0 and shown.stdout == day.stdout
+    expect shown.stderr.contains(day_subjects[0])
+    expect send_through("log", "--state cfm.state --dry-run day.log") == day
+    expect send_through("log", "--state cfm.state --mark-sent day.log") == day
+    expect send_through("log", "--state cfm.state --status") == printed([])
+    expect mailed_subjects() == []
+  })
+}
+
 test "a file that's empty, damaged or another program's is refused, and left" with scenarios {
   with_tool(() => {
     fail_after_first_alarm()
