@@ -561,3 +561,45 @@ test "whichever runs mute a point, its alarms and resets pair up, and the other'
       == lines_about(" west: ", preview("faults.log {timers}"))
   })
 }
+
+type RelaySetting = working | down | refusing | log | misspelled | empty
+
+table RunKind | options: Str {
+  mailing     | "day.log"
+  without_tls | "day.log --no-tls"
+  signing_in  | "day.log --login"
+  marking     | "day.log --mark-sent"
+  dry_run     | "day.log --dry-run"
+  status      | "--status"
+}
+
+// It ends that many tens of seconds into the day's log.
+data AnyRun { relay: RelaySetting, kind: RunKind, end: Seconds }
+type AnyRuns = List<AnyRun> where it.size <= 4
+
+test "whatever runs there are, each mail is accepted by a relay, marked, or still to go" (
+  runs: AnyRuns,
+) with scenarios {
+  with_tool(() => {
+    var gone = List<Text>()
+    for run in runs {
+      (setting, response): (Text, PeerResponse) = match run.relay {
+        :working => (scenarios.mail_relay_address("smtp"), :ok)
+        :down => (scenarios.mail_relay_address("smtp"), :down)
+        :refusing => (scenarios.mail_relay_address("smtp"), :status(554))
+        :log => ("log", :ok)
+        :misspelled => ("LOG", :ok)
+        :empty => ("", :ok)
+      }
+
+      set_peer("smtp", response, optional: true)
+      mailed_before = mailed_subjects().size
+      until = Moment.from_seconds(1_578_211_200) + run.end * 10s
+      result = send_through(setting, "--state cfm.state --until {until} {run.kind.options}")
+      gone.extend(mailed_subjects()[mailed_before..])
+      if run.kind is :marking and result.exit_code == 0 { gone.append(lines_about("", result)) }
+
+      expect gone + lines_about("", preview_on("day.log")) == day_subjects
+    }
+  })
+}
