@@ -75,6 +75,8 @@ With `--state`:
 - A muted alarm doesn't count as alarmed, so it holds back no later alarm of any priority.
 - Muting a point doesn't take the alarm that was sent for it earlier out of `--status`. Its reset does.
 - A mail that the relay accepted, but that couldn't be recorded, is still waiting, and will go twice.
-- `--mark-sent` counts the waiting mails as sent too. So does a run with `SMTP=log`.
+- `--mark-sent` counts the waiting mails as sent too.
+- Mailing with `SMTP=log` is refused even if no mail is due. `--dry-run`, `--mark-sent` and `--status`
+  ignore SMTP.
 - `--skip 0` is refused like any other `--skip`, and `--status` refuses logs.
 - `--dry-run` and `--status` work while another run is mailing, and count its next mail as waiting.

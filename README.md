@@ -65,8 +65,7 @@ So if later lines are still to come, end the run where its log ends. Lines after
 later run.
 
 Mails that weren't accepted wait in the file. Run again, with any logs and no `--skip`, and they go
-first. That holds after a kill too, and only the mail that was being sent may go twice. `SMTP=log`
-counts its mails as sent, so use `--dry-run` to try things out.
+first. That holds after a kill too, and only the mail that was being sent may go twice.
 
 | With `--state` | What it does |
 |-|-|
@@ -79,6 +78,7 @@ These are refused with 2, mail nothing and leave the file as it was:
 - A file that can't be saved. Both it and its folder have to be writable. If that happens midway,
   mailing stops, and the mail that couldn't be recorded may go twice.
 - Mailing or marking while another run is doing either with that file.
+- Mailing with `SMTP=log`, which sends nothing. Use `--dry-run` to try things out.
 - `--state` with `--skip`, or with an `--until` after the present.
 - `--mark-sent` or `--status` without `--state`, together, or with `--dry-run`.
 

@@ -93,6 +93,11 @@ fn mail_with_state(options: Options, path: Path) -> Replay {
       and any state_file.Held.save(_, _, stored) returned _ { stored.waiting == notices }
   }
 
+  if relay.only_prints() {
+    advice = "so it can't be used with --state. To try things out, use --dry-run"
+    fail Failure.bad_setting("SMTP=log sends nothing, {advice}")
+  }
+
   var outbox = open_outbox(options)
   held = state_file.hold(path)
   var state = copy held.state

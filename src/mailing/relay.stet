@@ -33,6 +33,9 @@ pub fn RelayOutbox.new(
   RelayOutbox { session: mail.new_session(relay, mail.Options {}), from, to }
 }
 
+// With SMTP=log, an outbox only prints each mail, and yet reports it as accepted.
+pub fn only_prints() -> Bool { Env.get("SMTP") is some(relay) and relay == "log" }
+
 fn find_relay(uses_tls: Bool) -> mail.Relay {
   if uses_tls {
     return mail.relay("SMTP") catch _ { fail SettingProblem.no_relay }
