@@ -191,6 +191,57 @@ test "nothing is mailed if the file can't be saved" with scenarios {
   })
 }
 
+// All that later runs can tell of the state file.
+fn seen_state() -> (Bool, CommandResult, CommandResult) {
+  (read_file_bytes("cfm.state") is not none, status(), preview_on("day.log north.log"))
+}
+
+// Lets each number of the disk's calls pass in turn, and fails the one after them. Returns none if
+// the run ends before the first failure.
+fn run_on_failing_disk(arguments: Str, failing_calls: [Int]) -> CommandResult? {
+  scenarios.main_host().edit_disk(disk => { disk.failing_calls = copy failing_calls })
+  result = send_on(arguments)
+  unmet = scenarios.main_host().edit_disk(disk => replace(edit disk.failing_calls, []))
+  if unmet.size < failing_calls.size { result } else { none }
+}
+
+// The relay is down, so no mail goes.
+test "whichever calls the disk fails, a refused run leaves the state or says that it may not have"
+    with scenarios {
+  with_tool(() => {
+    write_file("north.log", "2020-01-05T08:00:00Z north lost-checks raised")
+    if each(true, false) { fail_after_first_alarm() }
+    set_peer("smtp", :down, optional: true)
+    (contents, before) = (read_file_bytes("cfm.state"), seen_state())
+    arguments = each("north.log --mark-sent", "north.log")
+    second_failure: List<Int> = if each(false, true) { [each(0..10)] } else { [] }
+
+    var first_failure = 0
+    while run_on_failing_disk(arguments, [first_failure] + second_failure) is some(result) {
+      if result.exit_code == 2 {
+        expect result.stdout == "" and result.stderr.lines().size == 1
+        if result.stderr.contains("the state may have changed") {
+          expect not second_failure.is_empty()
+        } else {
+          expect seen_state() == before
+          scenarios.main_host().edit_disk(disk => disk.restart(first_failure))
+          expect seen_state() == before
+        }
+      }
+
+      if contents is some(bytes) {
+        write_file("cfm.state", bytes)
+      } else {
+        remove_file("cfm.state")
+      }
+
+      first_failure += 1
+    }
+
+    expect first_failure > 10
+  })
+}
+
 test "mailing stops at a mail that can't be recorded" with scenarios {
   with_tool(() => {
     set_peer("smtp", :slow(10s))

@@ -4,6 +4,7 @@ import base64
 import email
 import email.policy
 import os
+import shutil
 import socketserver
 import ssl
 import subprocess
@@ -54,13 +55,13 @@ class Session(socketserver.StreamRequestHandler):
                 self.reply("250 ok")
 
 
-def run(*options, tls=None, final_reply="250 queued", log=LOG, output=subprocess.PIPE, **settings):
+def run(*options, tls=None, final_reply="250 queued", log=LOG, output=subprocess.PIPE, under=(), **settings):
     """Returns how the program ended, and the relay with what it received."""
     with socketserver.TCPServer(("127.0.0.1", 0), Session) as relay:
         relay.tls, relay.final_reply, relay.commands, relay.mails = tls, final_reply, [], []
         threading.Thread(target=relay.serve_forever, args=[0.01], daemon=True).start()
         result = subprocess.run(
-            [os.environ["PROGRAM"], "-", "--from", "cfm@example.net", "--to", "ops@example.net", *options],
+            [*under, os.environ["PROGRAM"], "-", "--from", "cfm@example.net", "--to", "ops@example.net", *options],
             env={**os.environ, "SMTP": f"localhost:{relay.server_address[1]}", **settings},
             input=log, stdout=output, stderr=subprocess.PIPE, encoding="utf-8", timeout=120,
         )
@@ -118,6 +119,15 @@ result, relay = run("--login", tls=tls, SSL_CERT_FILE="cert.pem", SMTP_LOGIN="an
 assert result.returncode == 0 and subjects(relay) == [ALARM, RESET]
 result, relay = run("--login", tls=tls, SSL_CERT_FILE="cert.pem", SMTP_LOGIN="ann:guess@localhost")
 assert result.returncode == 3 and relay.mails == [] and "535" in result.stderr
+
+# A sync that fails after a mail has gone is reported in one message. failing_sync.py has the others.
+# strace counts each thread's syncs apart, so there have to be enough mails for one to reach its fourth.
+if shutil.which("strace") and subprocess.run(["strace", "-o", "/dev/null", "true"]).returncode == 0:
+    strace = ["strace", "-f", "-o", "/dev/null", "-e", "inject=fsync:error=ENOSPC:when=4"]
+    faults = "".join(LOG.replace("/7", f"/{point}") for point in range(100))
+    result, relay = run("--no-tls", "--state", "full.state", log=faults, under=strace)
+    assert result.returncode == 2 and result.stderr.count("\n") == 1
+    assert result.stderr.startswith(f"cfm-mailer: mail {len(relay.mails)} of 200 was sent, but couldn't be")
 
 # Ten thousand points wait in a state file after a refusal, and then go once each, in order.
 many = "".join(f"2020-01-05T08:00:00Z mep-{point:05} lost-checks raised\n" for point in range(10_000))
