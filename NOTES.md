@@ -21,7 +21,8 @@ the points that it mutes.
    still to come, and no split separates lines of one time.
 9. With a state file, however often a run is repeated, fails or is killed, no due mail is lost, and none
    that's recorded as sent goes again. Only a mail whose acceptance was in doubt may go twice.
-10. A run that's refused mails nothing, and leaves the state file as it was.
+10. A run that's refused mails nothing, and leaves the state as it was, or missing if it was missing,
+    whichever step of saving fails. If the disk won't allow that, it says that the state may have changed.
 11. No alarm is mailed for a muted point, unless an earlier run left it waiting.
 12. Muting one point never changes another point's mail.
 13. A defect that's still raised when muting ends is alarmed by the next run that doesn't mute its point,
@@ -29,6 +30,8 @@ the points that it mutes.
 14. Muting doesn't hold back the reset of an earlier alarm.
 15. A log given with copies of any stretches of its lines, in any order, gives the same mail as that log
     alone.
+16. The state file counts a mail as sent only if a relay accepted it, or a `--mark-sent` that wasn't
+    refused marked it, unless the run said that the state may have changed.
 
 ## Other rules
 - The defects, their order and the default timers are those of IEEE 802.1Q.
@@ -74,7 +77,11 @@ With `--state`:
   the point goes on from it, so its next notice may have an earlier date.
 - A muted alarm doesn't count as alarmed, so it holds back no later alarm of any priority.
 - Muting a point doesn't take the alarm that was sent for it earlier out of `--status`. Its reset does.
-- A mail that the relay accepted, but that couldn't be recorded, is still waiting, and will go twice.
+- A mail that the relay accepted, but that couldn't be recorded, may still be waiting, and go twice.
+- A save that's undone may leave other bytes in the file, which hold the same state. An undoing that
+  can't be synced is reported as "the state may have changed", since a power cut could lose it.
+- If another run locks a file that this one has just created, this one is refused and leaves the file,
+  which has no points or mails, to that run.
 - `--mark-sent` counts the waiting mails as sent too.
 - Mailing with `SMTP=log` is refused even if no mail is due. `--dry-run`, `--mark-sent` and `--status`
   ignore SMTP.

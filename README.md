@@ -73,10 +73,11 @@ first. That holds after a kill too, and only the mail that was being sent may go
 | `--mark-sent` | Prints and saves as a mailing run would, but counts every mail as sent, including those that are waiting. It's for logs that were already mailed, and needs no relay or addresses |
 | `--status` | Takes no logs. Prints the alarm of each point whose last sent notice is one, by name, and then `waiting: N` if mails are waiting |
 
-These are refused with 2, mail nothing and leave the file as it was:
+These are refused with 2, mail nothing and leave the state as it was, or missing if it was missing:
 - A file that's damaged, empty, another program's or unreadable, or that's missing for `--status`.
-- A file that can't be saved. Both it and its folder have to be writable. If that happens midway,
-  mailing stops, and the mail that couldn't be recorded may go twice.
+- A file that can't be saved. Both it and its folder have to be writable. If the disk won't even let
+  the save be undone, the message says that "the state may have changed", so look at `--status`. If it
+  fails once mail has gone, mailing stops, and the mail that couldn't be recorded may go twice.
 - Mailing or marking while another run is doing either with that file.
 - Mailing with `SMTP=log`, which sends nothing. Use `--dry-run` to try things out.
 - `--state` with `--skip`, or with an `--until` after the present.
@@ -192,6 +193,7 @@ Only tested:
 - That an alarm's mail reaches the relay before its reset's, across a failed run and a second one.
 - That the next run reads the state that this one left, through kills, power cuts, a failing disk and
   runs at the same time, and that a damaged file is refused.
+- That a save which fails is undone, or else says so, and that mailing with `SMTP=log` is refused.
 - Counting the lines that were taken at a point's latest time, which keeps a repeated run from mailing
   again.
 - What `--mark-sent` saves, which alarms `--status` shows, and refusing options that don't go together.

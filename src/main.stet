@@ -295,6 +295,9 @@ fn run(options: Options) -> Replay {
       storing.Problem(problem) =>
         Failure.bad_state("the state file {file.text()} {problem.message}")
       state_file.InUse(_) => Failure.bad_state("another run is using the state file {file.text()}")
+      state_file.MayHaveChanged(save) => Failure.bad_state(
+        "couldn't save the state file {save.cause}. That couldn't be undone, so the state may have changed"
+      )
       io.Error(reason) => Failure.bad_state("couldn't read or save the state file {reason}")
     }
   }

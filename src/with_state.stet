@@ -106,7 +106,10 @@ fn mail_with_state(options: Options, path: Path) -> Replay {
   with Outbox = edit outbox {
     _ = sockets.until_signal([:int, :term, :hup], 5s, () => {
       mail_waiting(replay.notices, path, edit saved)
-    })
+    }) catch e {
+      saved.close()
+      fail e
+    }
   }
 
   outbox.close()
@@ -162,6 +165,7 @@ fn run_with_state(options: Options, path: Path) -> Replay {
     state_file.hold,
     state_file.Held.save,
     state_file.Saved.record_sent,
+    state_file.Saved.close,
   ]
 
   if options.until is some(end) and end > Clock.now() {

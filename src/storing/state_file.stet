@@ -3,11 +3,15 @@
 pub module
 
 import file_changes { Snapshot }
+import file_details
 import io
 import ./storing { State }
 
 // Another run is mailing or marking with the file.
 pub data InUse {}
+
+// A save failed, and so did undoing it.
+pub data MayHaveChanged { cause: io.Error }
 
 // Returns none if the file is missing. It takes no lock, and works while another run is mailing.
 pub fn load(path: Path) -> State? fails io.Error | storing.Problem {
@@ -51,19 +55,84 @@ pub fn hold(path: Path) -> Held fails InUse | io.Error | storing.Problem
 // A state file that this run has saved. It stays locked until this is dropped.
 pub unique type Saved { file: io.File, size: Size, steps_done: Size = 0 }
 
-pub fn Held.save(take self, path: Path, state: State) -> Saved fails InUse | io.Error
-    uses Clock, Log, Random, Timer, files {
+// If the disk fails, it leaves the state as it was, or else fails with `MayHaveChanged`.
+pub fn Held.save(take self, path: Path, state: State) -> Saved
+    fails InUse | MayHaveChanged | io.Error
+    uses Clock, Log, Random, Timer, files, file_details.resolve_link {
   contents = storing.encode(@state, state)
-  @snapshot.replace_if_unchanged(path, contents) catch io.Error { reason: :changed | :busy, .. } {
+  was_missing = @snapshot.bytes is none
+  file = replace_and_lock(path, @snapshot, contents) catch io.Error(cause) {
+    // A new file may be in place. It holds the old state, so it only matters if there was none.
+    if was_missing {
+      remove_if_it_has(path, contents) catch _ { fail MayHaveChanged { cause } }
+    }
+
+    fail cause
+  }
+
+  var saved = Saved { file, size: contents.size }
+  saved.mark_step(path) catch cause {
+    is_undone = saved.undo(path, was_missing)
+    saved.close()
+    if is_undone { fail cause } else { fail MayHaveChanged { cause } }
+  }
+
+  saved
+}
+
+fn replace_and_lock(path: Path, snapshot: Snapshot, contents: [u8]) -> io.File {
+  snapshot.replace_if_unchanged(path, contents) catch io.Error { reason: :changed | :busy, .. } {
     fail InUse {}
   }
 
   // The save made a new file, which another run may lock first. That run finds the old state in it,
   // since the new one only comes into force with the first mark.
-  var saved = Saved { file: open_locked(path), size: contents.size }
-  if read_bytes(saved.file) != contents { fail InUse {} }
-  saved.mark_step(path)
-  saved
+  file = open_locked(path)
+  if read_bytes(file) != contents { fail InUse {} }
+  file
+}
+
+fn remove_if_it_has(path: Path, contents: [u8]) {
+  file = open_locked(path) catch io.Error { reason: :missing, .. } { return }
+  if read_bytes(file) == contents { remove_locked(path, file) }
+}
+
+// If `path` is a link, the link stays, and it's the file that the save made that goes.
+fn remove_locked(path: Path, file: io.File) {
+  if not is_at(path, file) { fail io.error(path, :changed) }
+  io.remove(file_details.resolve_link(path))
+}
+
+// Takes back the first mark, which reads as set even if its sync failed, and removes a file that
+// was missing. Returns whether that has certainly worked.
+fn Saved.undo(self, path: Path, was_missing: Bool) -> Bool {
+  @clear_first_mark(path) catch _ {
+    if not was_missing { return false }
+  }
+
+  if was_missing {
+    remove_locked(path, @file) catch _ { return false }
+  }
+
+  true
+}
+
+// A handle whose sync has failed takes no more writes, so this opens another.
+fn Saved.clear_first_mark(self, path: Path) {
+  file = io.open_to_write(path, create: false)
+  if not file.stat().is_same_file(@file.stat()) { fail io.error(path, :changed) }
+  write_mark(file, storing.mark_offset(@size, 0), storing.to_do) catch e {
+    close_after_failure(file)
+    fail e
+  }
+}
+
+// After a failure, call this in place of dropping it.
+pub fn Saved.close(take self) { close_after_failure(take @file) }
+
+// If a file whose sync has failed is just dropped, the runtime prints advice for a programmer.
+fn close_after_failure(take file: io.File) {
+  file.close() catch _ {}
 }
 
 // Records that the first of the mails that are still waiting was accepted.
@@ -73,10 +142,14 @@ pub fn Saved.record_sent(edit self, path: Path) fails io.Error {
 }
 
 fn Saved.mark_step(edit self, path: Path) {
-  @file.write_at(storing.mark_offset(@size, @steps_done), [storing.done])
-  @file.sync()
+  write_mark(@file, storing.mark_offset(@size, @steps_done), storing.done)
 
   // Writing still succeeds if the file has been moved away, but the next run wouldn't see it.
   if not is_at(path, @file) { fail io.error(path, :changed) }
   @steps_done += 1
+}
+
+fn write_mark(file: io.File, at: Int, mark: u8) {
+  file.write_at(at, [mark])
+  file.sync()
 }

@@ -41,7 +41,7 @@ Contents is Bytes { is_saved = true }
 const heading = "cfm-mailer state\n"
 
 // These differ in many bits, so that damage is unlikely to turn one into the other.
-const to_do: u8 = '.'
+internal const to_do: u8 = '.'
 internal const done: u8 = 'Q'
 
 pub table Problem | message: Str {
