@@ -333,6 +333,16 @@ test "mailing needs both addresses and a relay" with scenarios {
   })
 }
 
+test "a second --to or --state is refused" with scenarios {
+  with_tool(() => {
+    expect send("day.log --to two@example.net {each("--dry-run", "")}")
+      == failed(2, "--to can only be given once (see --help)")
+    expect run_command("--state one.state --state two.state --mark-sent day.log")
+      == failed(2, "--state can only be given once (see --help)")
+    expect mailed_subjects() == []
+  })
+}
+
 test "mail doesn't leave this machine without TLS" with scenarios {
   scenarios.run(main, autostart: false, settings: ["SMTP=relay.example.net:25"], () => {
     expect send("- --no-tls")
