@@ -343,6 +343,38 @@ test "a second --to or --state is refused" with scenarios {
   })
 }
 
+// Every option that takes a value, apart from --mute, which takes any number.
+table ValueOption | option: Str         | one: Str               | other: Str             | is_single: Bool {
+  to              | "--to"              | "ops@example.net"      | "two@example.net"      | true
+  state           | "--state"           | "one.state"            | "two.state"            | true
+  from            | "--from"            | "one@example.net"      | "two@example.net"      | false
+  alarm_time      | "--alarm-time"      | "1s"                   | "2m"                   | false
+  reset_time      | "--reset-time"      | "1s"                   | "2m"                   | false
+  lowest_priority | "--lowest-priority" | "1"                    | "4"                    | false
+  until           | "--until"           | "2020-01-05T08:01:00Z" | "2020-01-06T00:00:00Z" | false
+  skip            | "--skip"            | "1"                    | "2"                    | false
+}
+
+test "a list or a state file that's named is never ignored, and other options take their last value"
+    with scenarios {
+  with_tool(() => {
+    row = each(ValueOption.all)
+    first = "{row.option}{each(" ", "=")}{row.one}"
+    second = "{row.option} {each(row.one, row.other)}"
+    if row.is_single {
+      kind = each("day.log", "day.log --dry-run", "day.log --mark-sent", "--status")
+      others = if row is :to { "--state one.state" } else { "--to ops@example.net" }
+      expect run_command("{first} --from cfm@example.net {others} {kind} {second}")
+        == failed(2, "{row.option} can only be given once (see --help)")
+      expect mailed_subjects() == []
+      expect scenarios.read_file("one.state") is none and scenarios.read_file("two.state") is none
+    } else {
+      result = preview("{first} day.log {second}")
+      expect result.exit_code == 0 and result == preview("day.log {second}")
+    }
+  })
+}
+
 test "mail doesn't leave this machine without TLS" with scenarios {
   scenarios.run(main, autostart: false, settings: ["SMTP=relay.example.net:25"], () => {
     expect send("- --no-tls")
