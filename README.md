@@ -31,6 +31,8 @@ its mail. With `SMTP=log`, as here, the whole mails are shown and not sent:
 | `--login` | Signs in to the relay with SMTP_LOGIN, which holds `USER:PASSWORD@HOST` |
 | `--no-tls` | For a relay on this machine. Any other needs TLS, and SSL_CERT_FILE can name your own certificate authority |
 
+A second `--to` or `--state` is refused. Of any other option but `--mute`, the last value counts.
+
 The first mail that isn't accepted stops the run, as does Ctrl-C, and the message says how to go on.
 If it says that the mail "may not have been sent", going on can deliver that one twice.
 

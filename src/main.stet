@@ -281,12 +281,29 @@ fn run_without_state(options: Options) -> Replay {
   replay
 }
 
+// `cli.read` keeps a repeated option's last value. It can only refuse that for every option, and
+// with a List, --help would say that the option can be repeated.
+fn refuse_repeat(option: Str) {
+  var count = 0
+  for argument in Env.args() {
+    if argument == "--" { break }
+
+    // This can't be another option's value, which would have had to be joined to its name.
+    if argument.cut('=').0 == option { count += 1 }
+  }
+
+  if count > 1 { fail Failure.bad_setting("{option} can only be given once") }
+}
+
 fn run(options: Options) -> Replay {
   claim before run_without_state(given) { identical(given, options) and options.state is none }
   claim before run_with_state(given, _) { identical(given, options) and options.state is not none }
   claim run_without_state.calls.size + run_with_state.calls.size <= 1
   claim if succeeds { run_without_state returned _ or run_with_state returned _ }
   claim never uses network except [run_without_state, run_with_state]
+
+  refuse_repeat("--to")
+  refuse_repeat("--state")
 
   file = options.state else return run_without_state(options)
   run_with_state(options, file.path()) catch e {

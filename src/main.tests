@@ -336,10 +336,18 @@ test "mailing needs both addresses and a relay" with scenarios {
 test "a second --to or --state is refused" with scenarios {
   with_tool(() => {
     expect send("day.log --to two@example.net {each("--dry-run", "")}")
-      == failed(2, "--to can only be given once (see --help)")
+      == failed(2, "--to can only be given once")
     expect run_command("--state one.state --state two.state --mark-sent day.log")
-      == failed(2, "--state can only be given once (see --help)")
+      == failed(2, "--state can only be given once")
     expect mailed_subjects() == []
+  })
+}
+
+test "a log or a value that's spelled like --to isn't a second one" with scenarios {
+  with_tool(() => {
+    write_file("--to", day_log)
+    expect send(each("-- --to", "day.log --mute=--to")).stdout.lines().size == 3
+    expect mailed_subjects() == day_subjects
   })
 }
 
@@ -365,7 +373,7 @@ test "a list or a state file that's named is never ignored, and other options ta
       kind = each("day.log", "day.log --dry-run", "day.log --mark-sent", "--status")
       others = if row is :to { "--state one.state" } else { "--to ops@example.net" }
       expect run_command("{first} --from cfm@example.net {others} {kind} {second}")
-        == failed(2, "{row.option} can only be given once (see --help)")
+        == failed(2, "{row.option} can only be given once")
       expect mailed_subjects() == []
       expect scenarios.read_file("one.state") is none and scenarios.read_file("two.state") is none
     } else {
