@@ -103,6 +103,17 @@ test "a blip across the end of a leap second doesn't alarm" with scenarios {
   })
 }
 
+test "an --until within a leap second ends the replay as that second does" with scenarios {
+  with_tool(() => {
+    log = """
+      2016-12-31T23:59:57.5Z b mac-status raised
+      2016-12-31T23:59:58Z a lost-checks raised
+      """
+    expect preview("--until 2016-12-31T23:59:60.999Z -", input: log)
+      == printed(["2017-01-01T00:00:00.000Z ALARM b: mac-status (priority 2)\n"])
+  })
+}
+
 test "lines that have the same time keep the order of their logs" with scenarios {
   with_tool(() => {
     write_file("raised.log", "2020-01-05T08:00:00Z east lost-checks raised")
