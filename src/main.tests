@@ -1,6 +1,7 @@
 // These tests run the real main on a simulated machine.
 import cfm { Change, Defect }
 import tasks
+import time
 import unix
 import server/scenarios {
   Checkpoint, CommandResult, PeerResponse, becomes_true, start_command, mail_relay_address,
@@ -111,6 +112,39 @@ test "an --until within a leap second ends the replay as that second does" with 
       """
     expect preview("--until 2016-12-31T23:59:60.999Z -", input: log)
       == printed(["2017-01-01T00:00:00.000Z ALARM b: mac-status (priority 2)\n"])
+  })
+}
+
+// A time from 23:59:58 UTC on a night with a leap second, as a clock in some zone would write it.
+data NightTime { second: NightSecond, ms: Milliseconds, zone: Zone }
+type NightSecond = Int where 58 <= it <= 61
+type Milliseconds = Int where 0 <= it <= 999
+
+table Zone  | offset: Str | last_minute: Str   | next_minute: Str {
+  utc       | "Z"         | "2016-12-31T23:59" | "2017-01-01T00:00"
+  oslo      | "+01:00"    | "2017-01-01T00:59" | "2017-01-01T01:00"
+  kathmandu | "+0545"     | "2017-01-01T05:44" | "2017-01-01T05:45"
+  new_york  | "-05"       | "2016-12-31T18:59" | "2016-12-31T19:00"
+}
+
+fn NightTime.text(self) -> Text {
+  start = if @second <= 60 { "{@zone.last_minute}:{@second}" } else { "{@zone.next_minute}:00" }
+  "{start}.{@ms.zero_pad(3)}{@zone.offset}"
+}
+
+// With an alarm time of 0, each line that's replayed alarms at its own time.
+test "however a time is written, --until ends the replay just where a line with it would be" (
+  end: NightTime,
+) with scenarios {
+  with_tool(() => {
+    at_end = preview("- --alarm-time 0s", input: "{end.text()} east lost-checks raised")
+    moment = time.parse(at_end.stdout.cut(' ').0) else panic("the line didn't alarm")
+    log = "{moment} east lost-checks raised\n{moment + 1us} west lost-checks raised\n"
+    for until in [end.text(), end.text().replace("T", " "), "+00{end.text()}"] {
+      for state in ["", "--state cfm.state"] {
+        expect preview("- --alarm-time 0s --until '{until}' {state}", input: log) == at_end
+      }
+    }
   })
 }
 
