@@ -32,6 +32,7 @@ the points that it mutes.
     alone.
 16. The state file counts a mail as sent only if a relay accepted it, or a `--mark-sent` that wasn't
     refused marked it, unless the run said that the state may have changed.
+17. No notice is dated after the end of the replay that produced it.
 
 ## Other rules
 - The defects, their order and the default timers are those of IEEE 802.1Q.
@@ -54,7 +55,8 @@ the points that it mutes.
   same time are replayed in the order given.
 - Copies are left out first, so they aren't counted as passed over, or as dated after the present. They're
   told by the times that were read, whatever the zone. Lines that repeat within one log aren't copies.
-- A leap second doesn't count toward a timer. Its lines all have the time of the second after it.
+- A leap second doesn't count toward a timer. In any zone, a line's time or an `--until` that's within
+  one means the start of the second after it.
 - Points are told apart by their exact names, which can't hold ASCII spaces or control characters.
 - A muted name is known if any line of the logs has it, even one after the end of the replay. A run
   that stops at a damaged log doesn't report unknown names.

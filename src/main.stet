@@ -30,7 +30,7 @@ data Options {
   reset_time: Timer = 10s,  // how long every defect has to stay clear before a reset
   lowest_priority: Priority = 1,  // defects below this priority never alarm
   mute: List<PointName>,  // leave out this point's alarms, in this run alone
-  until: Moment?,  // end the replay at this time, and not at the present
+  until: parsing.GivenTime?,  // end the replay at this time, and not at the present
   skip: Size?,  // leave out the first N mails, which an earlier run sent
   state: cli.File?,  // go on from the earlier runs that named this file
   mark_sent: Bool,  // with --state, print the mails and count them as sent, and mail nothing
@@ -117,7 +117,7 @@ fn read_input(options: Options) -> Input {
   }
 
   // A log has a line for every change, so a defect that it leaves raised has lasted until now.
-  end = options.until else Clock.now()
+  end = options.until?.moment else Clock.now()
   has_future_lines = options.until is none and warn_of_future_lines(entries, end)
   Input { entries, rules, end, muted: Set.of(options.mute), has_future_lines }
 }
@@ -155,7 +155,7 @@ fn replay_logs(options: Options) -> Replay {
       and given.reset_time == options.reset_time
       and given.lowest_priority == options.lowest_priority
       and (every point: Text { muted.has(point) == is_muted(options, point) })
-      and (options.until == end or (options.until is none and Clock.now() returned end))
+      and (options.until?.moment == end or (options.until is none and Clock.now() returned end))
   }
 
   // Nobody hears of a muted point.

@@ -21,7 +21,7 @@ fn resume_logs(options: Options, edit state: State) -> Replay {
       and given.reset_time == options.reset_time
       and given.lowest_priority == options.lowest_priority
       and (every point: Text { muted.has(point) == is_muted(options, point) })
-      and (options.until == end or (options.until is none and Clock.now() returned end))
+      and (options.until?.moment == end or (options.until is none and Clock.now() returned end))
   }
 
   input = read_input(options)
@@ -168,7 +168,7 @@ fn run_with_state(options: Options, path: Path) -> Replay {
     state_file.Saved.close,
   ]
 
-  if options.until is some(end) and end > Clock.now() {
+  if options.until?.moment is some(end) and end > Clock.now() {
     fail Failure.bad_setting("with --state, --until can't be after the present")
   }
 

@@ -31,12 +31,29 @@ fn is_line_end(char: Char) -> Bool {
   char is '\n' | '\u{b}' | '\u{c}' | '\r' | '\u{85}' | '\u{2028}' | '\u{2029}'
 }
 
-// Time stands still during a leap second. `time.parse` alone reads 23:59:60.9 as 00:00:00.9, which
-// is after lines that were written later.
-fn parse_time(text: Str) -> Moment? {
-  moment = try time.parse(text)
-  is_leap_second = text.slice(17, 19) == "60"  // the SS of YYYY-MM-DDTHH:MM:SS
-  if is_leap_second { moment - moment.micros().floor_mod(1_000_000) * 1us } else { moment }
+// Time stands still during a leap second. std/time alone reads the `text` 23:59:60.9 as the
+// `moment` 00:00:00.9, which is after lines that were written later.
+fn without_leap_second(text: Str, moment: Moment) -> Moment {
+  colon = text.find_or_end(':')
+  is_leap_second = text.slice(colon + 4, colon + 6) == "60"  // the SS of HH:MM:SS
+  if is_leap_second { moment.round_down(1s) } else { moment }
+}
+
+fn parse_time(text: Str) -> Moment? { without_leap_second(text, try time.parse(text)) }
+
+// A time on the command line. Unlike a plain Moment, it counts a leap second as a line's time does.
+pub data GivenTime { moment: Moment }
+
+pub GivenTime is Shown {
+  fn text(self) -> Text { "{@moment}" }
+}
+
+pub GivenTime is FromText {
+  misfit = "has to be a time, such as 2027-06-04T08:00:00Z"
+
+  fn read(text: Str) -> GivenTime? {
+    GivenTime { moment: without_leap_second(text, try time.parse_moment(text)) }
+  }
 }
 
 // Whether a line could have this as its point. The name goes into mail subjects and onto the
