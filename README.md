@@ -132,6 +132,10 @@ then lost. If one part ends with `raised` and `cleared`, and the next starts wit
 time, the defect is taken to be clear. So join such logs first, as with `cat`.
 
 ## What's proved, and what's tested
+Proved of copies: given each log's lines for one point and one time, exactly those that the rule above
+calls a copy are found to be one. Gathering those lines, and removing the copies, is only tested. The
+rest of this section is about the lines that remain.
+
 Proved of a replay without `--state`, for any parsed lines in any order, any number of points, and any
 timers, including 0:
 - Each point is judged by its own lines alone, up to the end of the replay. They're taken in order of
@@ -186,9 +190,10 @@ of a run that's killed or runs out of memory. They also believe `--mark-sent` an
 `--mute` while you go on with `--skip` can lose or repeat another point's mail.
 
 Only tested:
-- Parsing, noticing that a log can't be read, leaving out copies, and that every other line of every log
-  reaches the replay.
-- The defects' names and priorities, reading the options, and their defaults.
+- Parsing, noticing that a log can't be read, and that every line but the copies reaches the replay.
+- That a log with copies of its stretches gives the same mail as that log alone.
+- The defects' names and priorities, reading the options, and their defaults. That includes a leap second
+  in `--until`, and refusing a second `--to` or `--state`.
 - Which names `--mute` refuses, and which it reports as unknown.
 - What's printed, the warning about lines that are dated after the present, which exit code a failure
   has, and the `--skip` that a failed or interrupted run suggests.
@@ -202,7 +207,8 @@ Only tested:
 - The mails' wording, and SMTP, TLS and sign-in, which are tried against a relay on the loopback
   address.
 
-The replay is also tested against a model that counts the seconds, in one run and across several.
+The replay is also tested against a model that counts the seconds, in one run and across several. The
+tests of a failing sync in the built program need strace, and are skipped without it.
 
 The code is in four layers, src/parsing, src/machine, src/mailing and src/storing, which share only
 src/cfm.
