@@ -131,6 +131,23 @@ out silently, and of identical ones, the first log's count.
 then lost. If one part ends with `raised` and `cleared`, and the next starts with `raised` at that same
 time, the defect is taken to be clear. So join such logs first, as with `cat`.
 
+## Limits to know about
+- The present is read after the last log, so a live log that was read earlier can be out of date by
+  then and give a false alarm, unless `--until` sets the end.
+- NUL bytes in a comment, as a power cut can leave, hide a line that follows them with no line feed in
+  between, and nothing reports it.
+
+With `--state`:
+- A mail that the relay always refuses holds up all the others, even if its point is muted, and the
+  only way past it is `--mark-sent`, which drops them too.
+- A muted run can mail the reset of an earlier alarm though the link has since failed again, and
+  `--status` then shows nothing for it until a run that doesn't mute it.
+- Muting a fault that has ended can't be undone, because its lines have been taken.
+- Lines that come late, or after one from a clock that was ahead, are reported only as passed over, just
+  like a harmless repeat.
+- A hard link to the state file goes stale at the next save, so use a symbolic link.
+- A mistyped file name starts every point clear, with no warning.
+
 ## What's proved, and what's tested
 Proved of copies: given each log's lines for one point and one time, exactly those that the rule above
 calls a copy are found to be one. Gathering those lines, and removing the copies, is only tested. The
