@@ -27,6 +27,9 @@ fn with_tool(scene: fn()) {
   scenarios.run(main, autostart: false, settings: settings, files: [("day.log", day_log)], scene)
 }
 
+// The simulated clock starts earlier, so a log from 2026 would be dated after the present.
+fn move_to_2027() { move_clock(Moment.from_seconds(1_800_000_000) - Clock.now()) }
+
 fn printed(lines: [Str]) -> CommandResult { CommandResult { stdout: lines.join("") } }
 
 fn failed(exit_code: Int, message: Str) -> CommandResult {
@@ -178,7 +181,7 @@ const b_alarm = "2026-01-05T07:00:02.500Z ALARM b: lost-checks (priority 3)\n"
 // part.log is an earlier copy of full.log, which ends between lines of one time.
 fn with_overlapping_logs(scene: fn()) {
   with_tool(() => {
-    move_clock(Moment.from_seconds(1_800_000_000) - Clock.now())  // to January 2027
+    move_to_2027()
     write_file("full.log", full_log)
     write_file("part.log", full_log.lines()[..3].join("\n"))
     scene()
@@ -241,6 +244,67 @@ test "the options set the timers, the lowest priority and the end" with scenario
       "2020-01-05T08:05:00.000Z ALARM east: lost-checks (priority 3)\n",
       "2020-01-05T09:05:04.000Z RESET east: all defects clear\n",
     ])
+  })
+}
+
+test "the options apply to every point of a log" with scenarios {
+  with_tool(() => {
+    move_to_2027()
+    log = """
+      2026-01-05T08:00:00Z a mac-status raised
+      2026-01-05T08:00:10Z a lost-checks raised
+      2026-01-05T08:00:15Z a lost-checks cleared
+      2026-01-05T08:00:20Z b cross-connection raised
+      2026-01-05T08:00:24.999Z b cross-connection cleared
+      2026-01-05T08:01:00Z c lost-checks raised
+      2026-01-05T08:01:00Z c errored-checks raised
+      2026-01-05T08:10:00Z a mac-status cleared
+      """
+    expect preview("--alarm-time 5s --reset-time 1m --lowest-priority 3 -", input: log) == printed([
+      "2026-01-05T08:00:15.000Z ALARM a: lost-checks (priority 3)\n",
+      "2026-01-05T08:01:05.000Z ALARM c: errored-checks (priority 4)\n",
+      "2026-01-05T08:11:00.000Z RESET a: all defects clear\n",
+    ])
+  })
+}
+
+test "with timers of 0, notices of one time go by point and then as the lines do" with scenarios {
+  with_tool(() => {
+    move_to_2027()
+    lines: [Str] = [
+      "# Written in Oslo.\r\n\r\n",
+      "2026-01-05T09:00:00+01:00\tb\tmac-status\traised\r\n",
+      "2026-01-05T09:00:00+01:00\tb\tcross-connection\traised\r\n",
+      "2026-01-05T09:00:00+01:00\ta\tlost-checks\traised\r\n",
+      "2026-01-05T09:00:00+01:00\ta\tlost-checks\tcleared\r\n",
+    ]
+    write_file("oslo.log", lines.join(""))
+    expect preview("--alarm-time 0s --reset-time 0s oslo.log") == printed([
+      "2026-01-05T08:00:00.000Z ALARM a: lost-checks (priority 3)\n",
+      "2026-01-05T08:00:00.000Z RESET a: all defects clear\n",
+      "2026-01-05T08:00:00.000Z ALARM b: mac-status (priority 2)\n",
+      "2026-01-05T08:00:00.000Z ALARM b: cross-connection (priority 5)\n",
+    ])
+  })
+}
+
+test "every kind of run prints what's due and exits with 5 if a line is dated after the present"
+    with scenarios {
+  with_tool(() => {
+    move_to_2027()
+    log = """
+      2026-01-05T08:00:00Z a lost-checks raised
+      2026-01-05T08:05:00Z a lost-checks cleared
+      2999-01-05T08:00:00Z b mac-status raised
+      """
+    write_file("ahead.log", log)
+    kind = each("", "--dry-run", "--state s", "--state s --dry-run", "--state s --mark-sent")
+    result = send("ahead.log {kind}")
+    expect result.exit_code == 5 and result.stderr.contains("after the present")
+    expect result.stdout.lines() == [
+      "2026-01-05T08:00:02.500Z ALARM a: lost-checks (priority 3)",
+      "2026-01-05T08:05:10.000Z RESET a: all defects clear",
+    ]
   })
 }
 
@@ -440,6 +504,7 @@ test "--skip leaves out the mails that were sent already" with scenarios {
     expect preview("day.log --skip 1") == printed([second_alarm, the_reset])
     expect send("day.log --skip 3") == printed([])
     expect send("day.log --skip 4") == failed(2, "--skip is 4, but these logs give 3 mails")
+    expect preview("day.log --skip 4") == failed(2, "--skip is 4, but these logs give 3 mails")
     expect send("day.log --skip 2") == printed([the_reset])
     expect mailed_subjects() == day_subjects[2..]
   })
@@ -459,7 +524,7 @@ const bodo_alarm = "2026-01-05T09:00:02.500Z ALARM bodo-narvik/3: remote-defect 
 
 fn with_repair_log(scene: fn()) {
   with_tool(() => {
-    move_clock(Moment.from_seconds(1_800_000_000) - Clock.now())  // to January 2027
+    move_to_2027()
     write_file("day.log", repair_log)
     scene()
   })

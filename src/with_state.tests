@@ -346,6 +346,27 @@ test "an alarm that was mailed before the muting stands until its reset is maile
   })
 }
 
+test "a defect that was raised in a muted run is alarmed by the next run's own alarm time"
+    with scenarios {
+  with_tool(() => {
+    move_to_2027()
+    log = """
+      2026-01-05T08:00:00Z a lost-checks raised
+      2026-01-05T08:05:00Z a lost-checks cleared
+      2026-01-05T09:00:00Z a mac-status raised
+      2026-01-05T09:10:00Z a cross-connection raised
+      2026-01-05T09:20:00Z a cross-connection cleared
+      """
+    write_file("work.log", log)
+    expect mark("--until 2026-01-05T08:01:00Z work.log")
+      == printed(["2026-01-05T08:00:02.500Z ALARM a: lost-checks (priority 3)\n"])
+    expect mark("--mute a work.log")
+      == passed_over("1 line", ["2026-01-05T08:05:10.000Z RESET a: all defects clear\n"])
+    expect mark("--alarm-time 1m -")
+      == printed(["2026-01-05T09:01:00.000Z ALARM a: mac-status (priority 2)\n"])
+  })
+}
+
 test "a muted point's waiting mails still go" with scenarios {
   with_tool(() => {
     fail_after_first_alarm()
@@ -387,7 +408,7 @@ test "three days are replayed apart, with no relay or addresses" with scenarios 
     ("wed.log", wednesday_log),
   ]
   scenarios.run(main, autostart: false, files: files, () => {
-    move_clock(Moment.from_seconds(1_800_000_000) - Clock.now())  // to January 2027
+    move_to_2027()
     expect mark("--until 2026-01-06T00:00:00Z mon.log") == printed([
       "2026-01-05T22:00:02.500Z ALARM oslo/1: lost-checks (priority 3)\n",
       "2026-01-05T23:00:02.500Z ALARM bergen/2: mac-status (priority 2)\n",
