@@ -139,7 +139,20 @@ fn print_status(path: Path) {
   if not state.waiting.is_empty() { Console.print("waiting: {state.waiting.size}") }
 }
 
-fn run_with_state(options: Options, path: Path) -> Replay {
+fn dispatch_with_state(options: Options, path: Path) -> Replay {
+  if options.status {
+    print_status(path)
+    Replay { notices: [], has_future_lines: false }
+  } else if options.dry_run {
+    preview_with_state(options, path)
+  } else if options.mark_sent {
+    mark_as_sent(options, path)
+  } else {
+    mail_with_state(options, path)
+  }
+}
+
+fn run_with_state(options: Options, file: cli.File) -> Replay {
   spec only_reads = options.dry_run or options.status
   claim if only_reads {
     state_file.hold never called and state_file.Held.save never called
@@ -172,14 +185,16 @@ fn run_with_state(options: Options, path: Path) -> Replay {
     fail Failure.bad_setting("with --state, --until can't be after the present")
   }
 
-  if options.status {
-    print_status(path)
-    Replay { notices: [], has_future_lines: false }
-  } else if options.dry_run {
-    preview_with_state(options, path)
-  } else if options.mark_sent {
-    mark_as_sent(options, path)
-  } else {
-    mail_with_state(options, path)
+  dispatch_with_state(options, file.path()) catch e {
+    fail match take e {
+      Failure(failure) => failure
+      storing.Problem(problem) =>
+        Failure.bad_state("the state file {file.text()} {problem.message}")
+      state_file.InUse(_) => Failure.bad_state("another run is using the state file {file.text()}")
+      state_file.MayHaveChanged(save) => Failure.bad_state(
+        "couldn't save the state file {save.cause}. That couldn't be undone, so the state may have changed"
+      )
+      io.Error(reason) => Failure.bad_state("couldn't read or save the state file {reason}")
+    }
   }
 }

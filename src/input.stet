@@ -1,0 +1,73 @@
+// Reads the logs, and gathers all that the state machine is given.
+part of main
+
+fn read_log(log: cli.FileOrDash, edit entries: List<Entry>) {
+  var line_number = 0
+  io.reader_or_stdin(log.path()).each_line(line => {
+    line_number += 1
+    if parsing.parse_line(line) is some(entry) { entries.push(entry) }
+  }) catch e {
+    fail match e {
+      parsing.Problem(problem) =>
+        Failure.damaged_log("{log.text()}:{line_number}: {problem.message()}")
+      io.Error(reason) => Failure.unreadable_log("{reason}")
+    }
+  }
+}
+
+// Warns of the lines that are dated after `now`, and returns whether there are any.
+fn warn_of_future_lines(entries: [Entry], now: Moment) -> Bool {
+  count = entries.count(entry => entry.change.time > now)
+  first = entries.first_where(entry => entry.change.time > now) else return false
+  print_message(
+    "left out {count.with_noun("line", "lines")} dated after the present. "
+      + "Check the clock of {first.point}, which wrote {first.change.time}"
+  )
+  true
+}
+
+// What the state machine is given.
+data Input {
+  entries: List<Entry>,
+  rules: Rules,
+  end: Moment,
+  muted: Set<Text>,
+  has_future_lines: Bool,
+}
+
+fn read_input(options: Options) -> Input {
+  var entries = List<Entry>(), log_numbers = List<Size>()
+  for number, log in options.logs {
+    read_log(log, edit entries)
+    log_numbers.grow_to(entries.size, number)
+  }
+
+  copies.leave_out(edit entries, log_numbers)
+
+  rules = Rules {
+    alarm_time: options.alarm_time,
+    reset_time: options.reset_time,
+    lowest_priority: options.lowest_priority,
+  }
+
+  // A log has a line for every change, so a defect that it leaves raised has lasted until now.
+  end = options.until?.moment else Clock.now()
+  has_future_lines = options.until is none and warn_of_future_lines(entries, end)
+  Input { entries, rules, end, muted: Set.of(options.mute), has_future_lines }
+}
+
+// Warns of each muted name that's in neither the logs nor the `saved` points.
+fn warn_of_unknown_points(input: Input, saved: Map<Text, PointState> = Map()) {
+  if input.muted.is_empty() { return }
+
+  var logged = Set<Text>()
+  for entry in input.entries {
+    if input.muted.has(entry.point) { logged.add(entry.point) }
+  }
+
+  for name in input.muted {
+    if not logged.has(name) and not saved.has(name) {
+      print_message("--mute names an unknown point: {name}")
+    }
+  }
+}

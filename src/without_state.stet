@@ -1,0 +1,108 @@
+// A run without --state, which keeps nothing for the next.
+part of main
+
+fn replay_logs(options: Options) -> Replay {
+  // The notices are the state machine's, under the rules that the options give.
+  claim if succeeds {
+    any machine.replay(_, _, _, _) returned notices { notices == result.notices }
+  }
+
+  claim before machine.replay(_, given, end, muted) {
+    given.alarm_time == options.alarm_time
+      and given.reset_time == options.reset_time
+      and given.lowest_priority == options.lowest_priority
+      and (every point: Text { muted.has(point) == is_muted(options, point) })
+      and (options.until?.moment == end or (options.until is none and Clock.now() returned end))
+  }
+
+  // Nobody hears of a muted point.
+  claim if succeeds {
+    every notice in result.notices { not is_muted(options, notice.point) }
+  }
+
+  // Unless the engineer sets the end, nobody is told of a time that hasn't come.
+  claim if succeeds and options.until is none {
+    any Clock.now() returned now {
+      every notice in result.notices { notice.time <= now }
+    }
+  }
+
+  input = read_input(options)
+  warn_of_unknown_points(input)
+  notices = machine.replay(input.entries, input.rules, input.end, input.muted)
+  Replay { notices, has_future_lines: input.has_future_lines }
+}
+
+// Returns the notices that are left after the first `skip`.
+fn unsent(notices: [Notice], skip: Size) -> [Notice] {
+  if skip > notices.size {
+    fail Failure.bad_setting(
+      "--skip is {skip}, but these logs give {notices.size.with_noun("mail", "mails")}"
+    )
+  }
+
+  notices[skip..]
+}
+
+fn mail_notices(notices: [Notice], skip: Size) {
+  // The notices after the skipped ones go out in order, each only if all before it were accepted.
+  claim before Outbox.send(notice) {
+    all_were_accepted() and notices.get(skip + Outbox.send.calls.size) == notice
+  }
+
+  claim if succeeds or fails Failure(:output_lost(_)) {
+    all_were_accepted() and skip + Outbox.send.calls.size == notices.size
+  }
+
+  var is_output_lost = false
+  mailing.send_all(unsent(notices, skip), notice => {
+    if not print_sent(notice) { is_output_lost = true }
+  }) catch mailing.Stopped(stopped) {
+    sent = skip + stopped.sent
+    problem = describe_stop(stopped, skip, notices.size)
+    fail Failure.mail_failed("{problem}. To go on from that mail, run again with --skip {sent}")
+  }
+
+  if is_output_lost {
+    fail Failure.output_lost("every mail was sent, but not all could be printed")
+  }
+}
+
+fn run_without_state(options: Options) -> Replay {
+  claim if options.dry_run { mail_notices never called }
+
+  // Nothing is mailed until every log has been read to its end without a fault.
+  claim before mail_notices(_, _) {
+    replay_logs returned _ and read_log never failed and parsing.parse_line never failed
+  }
+
+  // What's mailed is the whole replay, once, and a failure to mail it isn't hidden.
+  claim before mail_notices(notices, skip) {
+    skip == (options.skip else 0) and any replay_logs(given) returned replayed {
+      identical(given, options) and replayed.notices == notices
+    }
+  }
+
+  claim mail_notices.calls.size <= 1
+  claim if succeeds and not options.dry_run { mail_notices returned _ }
+
+  claim never uses network except [mail_notices, RelayOutbox.close]
+
+  skip = options.skip else 0
+  if options.dry_run {
+    replay = replay_logs(options)
+    for notice in unsent(replay.notices, skip) { Console.print(output_line(notice)) }
+    return replay
+  }
+
+  var outbox = open_outbox(options)
+  replay = replay_logs(options)
+
+  // A signal fails the mail that's being sent, so the run says how to go on before it ends.
+  with Outbox = edit outbox {
+    _ = sockets.until_signal([:int, :term, :hup], 5s, () => mail_notices(replay.notices, skip))
+  }
+
+  outbox.close()
+  replay
+}
