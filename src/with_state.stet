@@ -57,32 +57,21 @@ fn mail_waiting(notices: [Notice], path: Path, edit saved: state_file.Saved) {
     all_were_recorded() and Outbox.send.calls.size == notices.size
   }
 
-  var is_output_lost = false, accepted = 0
-  mailing.send_all(notices, notice => {
-    accepted += 1
-
-    // This comes first, since printing waits for as long as nobody reads the output.
-    saved.record_sent(path) catch e {
-      _ = print_sent(notice)
-      problem = "mail {accepted} of {notices.size} was sent, but couldn't be recorded in {e}"
+  mail_and_print(
+    notices,
+    skip: 0,
+    record: sent => saved.record_sent(path) catch e {
+      problem = "mail {sent} of {notices.size} was sent, but couldn't be recorded in {e}"
       fail Failure.bad_state("{problem}. Mailing has stopped, and that mail may go twice")
-    }
-
-    if not print_sent(notice) { is_output_lost = true }
-  }) catch mailing.Stopped(stopped) {
-    problem = describe_stop(stopped, 0, notices.size)
-    fail Failure.mail_failed("{problem}. It waits in the state file, so run again to go on")
-  }
-
-  if is_output_lost {
-    fail Failure.output_lost("every mail was sent, but not all could be printed")
-  }
+    },
+    way_on: _ => "It waits in the state file, so run again to go on",
+  )
 }
 
 fn preview_with_state(options: Options, path: Path) -> Replay {
   var state = state_file.load(path) else State {}
   replay = resume_logs(options, edit state)
-  for notice in replay.notices { Console.print(output_line(notice)) }
+  print_notices(replay.notices)
   replay
 }
 
@@ -104,9 +93,7 @@ fn mail_with_state(options: Options, path: Path) -> Replay {
   replay = resume_logs(options, edit state)
   var saved = held.save(path, state)
   with Outbox = edit outbox {
-    _ = sockets.until_signal([:int, :term, :hup], 5s, () => {
-      mail_waiting(replay.notices, path, edit saved)
-    }) catch e {
+    mail_waiting(replay.notices, path, edit saved) catch e {
       saved.close()
       fail e
     }
@@ -132,10 +119,7 @@ fn mark_as_sent(options: Options, path: Path) -> Replay {
 
 fn print_status(path: Path) {
   state = state_file.load(path) else fail io.error(path, :missing)
-  for alarm in state.sent_alarms.values().sorted_by(alarm => alarm.point[..]) {
-    Console.print(output_line(alarm))
-  }
-
+  print_notices(state.sent_alarms.values().sorted_by(alarm => alarm.point[..]))
   if not state.waiting.is_empty() { Console.print("waiting: {state.waiting.size}") }
 }
 

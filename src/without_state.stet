@@ -33,17 +33,6 @@ fn replay_logs(options: Options) -> Replay {
   Replay { notices, has_future_lines: input.has_future_lines }
 }
 
-// Returns the notices that are left after the first `skip`.
-fn unsent(notices: [Notice], skip: Size) -> [Notice] {
-  if skip > notices.size {
-    fail Failure.bad_setting(
-      "--skip is {skip}, but these logs give {notices.size.with_noun("mail", "mails")}"
-    )
-  }
-
-  notices[skip..]
-}
-
 fn mail_notices(notices: [Notice], skip: Size) {
   // The notices after the skipped ones go out in order, each only if all before it were accepted.
   claim before Outbox.send(notice) {
@@ -54,18 +43,9 @@ fn mail_notices(notices: [Notice], skip: Size) {
     all_were_accepted() and skip + Outbox.send.calls.size == notices.size
   }
 
-  var is_output_lost = false
-  mailing.send_all(unsent(notices, skip), notice => {
-    if not print_sent(notice) { is_output_lost = true }
-  }) catch mailing.Stopped(stopped) {
-    sent = skip + stopped.sent
-    problem = describe_stop(stopped, skip, notices.size)
-    fail Failure.mail_failed("{problem}. To go on from that mail, run again with --skip {sent}")
-  }
-
-  if is_output_lost {
-    fail Failure.output_lost("every mail was sent, but not all could be printed")
-  }
+  mail_and_print(notices, skip, record: _ => {}, way_on: sent => {
+    "To go on from that mail, run again with --skip {sent}"
+  })
 }
 
 fn run_without_state(options: Options) -> Replay {
@@ -91,18 +71,13 @@ fn run_without_state(options: Options) -> Replay {
   skip = options.skip else 0
   if options.dry_run {
     replay = replay_logs(options)
-    for notice in unsent(replay.notices, skip) { Console.print(output_line(notice)) }
+    print_notices(unsent(replay.notices, skip))
     return replay
   }
 
   var outbox = open_outbox(options)
   replay = replay_logs(options)
-
-  // A signal fails the mail that's being sent, so the run says how to go on before it ends.
-  with Outbox = edit outbox {
-    _ = sockets.until_signal([:int, :term, :hup], 5s, () => mail_notices(replay.notices, skip))
-  }
-
+  with Outbox = edit outbox { mail_notices(replay.notices, skip) }
   outbox.close()
   replay
 }
