@@ -32,8 +32,11 @@ data Input {
   rules: Rules,
   end: Moment,
   muted: Set<Text>,
-  has_future_lines: Bool,
+  outcome: Outcome,  // how the run ends if nothing fails
 }
+
+// What a run has to mail or print, and how it ends if nothing fails.
+data Replay { notices: List<Notice>, outcome: Outcome }
 
 fn read_input(options: Options) -> Input {
   var entries = List<Entry>(), log_numbers = List<Size>()
@@ -53,7 +56,8 @@ fn read_input(options: Options) -> Input {
   // A log has a line for every change, so a defect that it leaves raised has lasted until now.
   end = options.until?.moment else Clock.now()
   has_future_lines = options.until is none and warn_of_future_lines(entries, end)
-  Input { entries, rules, end, muted: Set.of(options.mute), has_future_lines }
+  outcome: Outcome = if has_future_lines { :left_out_future_lines } else { :complete }
+  Input { entries, rules, end, muted: Set.of(options.mute), outcome }
 }
 
 // Warns of each muted name that's in neither the logs nor the `saved` points.

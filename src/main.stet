@@ -17,7 +17,11 @@ import machine/generator { Rules, Timer }
 import mailing/relay { RelayOutbox }
 import storing/state_file
 
-data Replay { notices: List<Notice>, has_future_lines: Bool }
+// The ways that a run can succeed.
+table Outcome           | exit_code: u8 {
+  complete              | 0
+  left_out_future_lines | 5
+}
 
 // The ways that a run can fail. Each one holds the message for the user.
 type Failure =
@@ -28,7 +32,7 @@ type Failure =
   | mail_failed(Text)
   | output_lost(Text)
 
-fn run(options: Options) -> Replay {
+fn run(options: Options) -> Outcome {
   claim before run_without_state(given) { identical(given, options) and options.state is none }
   claim before run_with_state(given, _) { identical(given, options) and options.state is not none }
   claim run_without_state.calls.size + run_with_state.calls.size <= 1
@@ -52,7 +56,7 @@ fn main() -> u8 {
   claim if result == 0 { run never failed and (run returned _ or cli.read failed _) }
 
   options = cli.read<Options>("cfm-mailer") catch e { return cli.report(e) }
-  replay = run(options) catch failure {
+  outcome = run(options) catch failure {
     return match failure {
       :damaged_log(message) => report_error(1, message)
       :unreadable_log(message) | :bad_setting(message) | :bad_state(message) =>
@@ -62,5 +66,5 @@ fn main() -> u8 {
     }
   }
 
-  if replay.has_future_lines { 5 } else { 0 }
+  outcome.exit_code
 }

@@ -67,8 +67,8 @@ fn mail_and_print(
 
       if not print_sent(notice) { is_output_lost = true }
     }) catch mailing.Stopped(stopped) {
-      outcome = if stopped.may_have_arrived { "may not have been sent" } else { "wasn't sent" }
-      problem = "mail {sent + 1} of {notices.size} {outcome}: {stopped.why}"
+      fate = if stopped.may_have_arrived { "may not have been sent" } else { "wasn't sent" }
+      problem = "mail {sent + 1} of {notices.size} {fate}: {stopped.why}"
       fail Failure.mail_failed("{problem}. {way_on(sent)}")
     }
 

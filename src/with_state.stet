@@ -33,7 +33,7 @@ fn resume_logs(options: Options, edit state: State) -> Replay {
   }
 
   state.waiting.append(resumed.notices)
-  Replay { notices: state.waiting, has_future_lines: input.has_future_lines }
+  Replay { notices: state.waiting, outcome: input.outcome }
 }
 
 spec fn all_were_recorded() -> Bool {
@@ -68,14 +68,14 @@ fn mail_waiting(notices: [Notice], path: Path, edit saved: state_file.Saved) {
   )
 }
 
-fn preview_with_state(options: Options, path: Path) -> Replay {
+fn preview_with_state(options: Options, path: Path) -> Outcome {
   var state = state_file.load(path) else State {}
   replay = resume_logs(options, edit state)
   print_notices(replay.notices)
-  replay
+  replay.outcome
 }
 
-fn mail_with_state(options: Options, path: Path) -> Replay {
+fn mail_with_state(options: Options, path: Path) -> Outcome {
   // What's mailed is all that's waiting after the replay, and it's in the file before any goes.
   claim before mail_waiting(notices, _, _) {
     (any resume_logs(_, _) returned replayed { replayed.notices == notices })
@@ -100,10 +100,10 @@ fn mail_with_state(options: Options, path: Path) -> Replay {
   }
 
   outbox.close()
-  replay
+  replay.outcome
 }
 
-fn mark_as_sent(options: Options, path: Path) -> Replay {
+fn mark_as_sent(options: Options, path: Path) -> Outcome {
   held = state_file.hold(path)
   var state = copy held.state
   replay = resume_logs(options, edit state)
@@ -114,7 +114,7 @@ fn mark_as_sent(options: Options, path: Path) -> Replay {
     fail Failure.output_lost("every mail was marked as sent, but not all could be printed")
   }
 
-  replay
+  replay.outcome
 }
 
 fn print_status(path: Path) {
@@ -123,10 +123,10 @@ fn print_status(path: Path) {
   if not state.waiting.is_empty() { Console.print("waiting: {state.waiting.size}") }
 }
 
-fn dispatch_with_state(options: Options, path: Path) -> Replay {
+fn dispatch_with_state(options: Options, path: Path) -> Outcome {
   if options.status {
     print_status(path)
-    Replay { notices: [], has_future_lines: false }
+    :complete
   } else if options.dry_run {
     preview_with_state(options, path)
   } else if options.mark_sent {
@@ -136,7 +136,7 @@ fn dispatch_with_state(options: Options, path: Path) -> Replay {
   }
 }
 
-fn run_with_state(options: Options, file: cli.File) -> Replay {
+fn run_with_state(options: Options, file: cli.File) -> Outcome {
   spec only_reads = options.dry_run or options.status
   claim if only_reads {
     state_file.hold never called and state_file.Held.save never called

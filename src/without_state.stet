@@ -30,7 +30,7 @@ fn replay_logs(options: Options) -> Replay {
   input = read_input(options)
   warn_of_unknown_points(input)
   notices = machine.replay(input.entries, input.rules, input.end, input.muted)
-  Replay { notices, has_future_lines: input.has_future_lines }
+  Replay { notices, outcome: input.outcome }
 }
 
 fn mail_notices(notices: [Notice], skip: Size) {
@@ -48,7 +48,7 @@ fn mail_notices(notices: [Notice], skip: Size) {
   })
 }
 
-fn run_without_state(options: Options) -> Replay {
+fn run_without_state(options: Options) -> Outcome {
   claim if options.dry_run { mail_notices never called }
 
   // Nothing is mailed until every log has been read to its end without a fault.
@@ -72,12 +72,12 @@ fn run_without_state(options: Options) -> Replay {
   if options.dry_run {
     replay = replay_logs(options)
     print_notices(unsent(replay.notices, skip))
-    return replay
+    return replay.outcome
   }
 
   var outbox = open_outbox(options)
   replay = replay_logs(options)
   with Outbox = edit outbox { mail_notices(replay.notices, skip) }
   outbox.close()
-  replay
+  replay.outcome
 }
