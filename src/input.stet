@@ -29,9 +29,8 @@ fn warn_of_future_lines(entries: [Entry], now: Moment) -> Bool {
 // What the state machine is given.
 data Input {
   entries: List<Entry>,
-  rules: Rules,
+  settings: Settings,
   end: Moment,
-  muted: Set<Text>,
   outcome: Outcome,  // how the run ends if nothing fails
 }
 
@@ -47,29 +46,31 @@ fn read_input(options: Options) -> Input {
 
   copies.leave_out(edit entries, log_numbers)
 
-  rules = Rules {
+  settings = Settings {
     alarm_time: options.alarm_time,
     reset_time: options.reset_time,
     lowest_priority: options.lowest_priority,
+    muted: Set.of(options.mute),
   }
 
   // A log has a line for every change, so a defect that it leaves raised has lasted until now.
   end = options.until?.moment else Clock.now()
   has_future_lines = options.until is none and warn_of_future_lines(entries, end)
   outcome: Outcome = if has_future_lines { :left_out_future_lines } else { :complete }
-  Input { entries, rules, end, muted: Set.of(options.mute), outcome }
+  Input { entries, settings, end, outcome }
 }
 
 // Warns of each muted name that's in neither the logs nor the `saved` points.
 fn warn_of_unknown_points(input: Input, saved: Map<Text, PointState> = Map()) {
-  if input.muted.is_empty() { return }
+  muted = input.settings.muted
+  if muted.is_empty() { return }
 
   var logged = Set<Text>()
   for entry in input.entries {
-    if input.muted.has(entry.point) { logged.add(entry.point) }
+    if muted.has(entry.point) { logged.add(entry.point) }
   }
 
-  for name in input.muted {
+  for name in muted {
     if not logged.has(name) and not saved.has(name) {
       print_message("--mute names an unknown point: {name}")
     }

@@ -2,10 +2,10 @@
 // chooses the kind of run, and turns how it ended into an exit code.
 part options, input, output, without_state, with_state
 
-import cfm { Entry, Notice, PointState, Priority }
+import cfm { Entry, Notice, PointState, Priority, Timer }
 import cli
 import io
-import machine
+import machine { Settings }
 import mailing { Outbox }
 import parsing
 import smtp
@@ -13,7 +13,6 @@ import sockets
 import storing { State }
 import system
 import machine/copies
-import machine/generator { Rules, Timer }
 import mailing/relay { RelayOutbox }
 import storing/state_file
 

@@ -710,14 +710,14 @@ test "an alarm's mail always precedes the matching reset mail" (
   failing_mail: Size,
   failure: Outbox.send,
 ) {
-  rules = Rules {
+  settings = Settings {
     alarm_time: alarm_time * 250ms,
     reset_time: reset_time * 250ms,
     lowest_priority: 2,
   }
 
   entries = faults.flat_map(fault => entries_for(fault, Moment.epoch()))
-  notices = machine.replay(entries, rules, Moment.from_seconds(1000))
+  notices = machine.replay(entries, settings, Moment.from_seconds(1000))
   for at in 0..notices.size {
     Outbox.send.answer_next(if at == failing_mail % notices.size { failure } else { :accepted })
   }

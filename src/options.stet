@@ -60,3 +60,12 @@ fn refuse_repeat(option: Str) {
 spec fn is_muted(options: Options, point: Str) -> Bool {
   any name in options.mute { name == point }
 }
+
+// Whether a replay with these settings and this end is the one that the options ask for.
+spec fn follows_options(options: Options, settings: Settings, end: Moment) -> Bool {
+  settings.alarm_time == options.alarm_time
+    and settings.reset_time == options.reset_time
+    and settings.lowest_priority == options.lowest_priority
+    and (every point: Text { settings.muted.has(point) == is_muted(options, point) })
+    and (options.until?.moment == end or (options.until is none and Clock.now() returned end))
+}

@@ -4,7 +4,7 @@ part of main
 // Replays the logs from `state`, whose waiting mails are then followed by the new notices.
 fn resume_logs(options: Options, edit state: State) -> Replay {
   claim if succeeds {
-    result.notices == state.waiting and any machine.resume(_, _, _, _, _) returned resumed {
+    result.notices == state.waiting and any machine.resume(_, _, _, _) returned resumed {
       state.waiting == old state.waiting + resumed.notices
     }
   }
@@ -16,17 +16,11 @@ fn resume_logs(options: Options, edit state: State) -> Replay {
     }
   }
 
-  claim before machine.resume(_, _, given, end, muted) {
-    given.alarm_time == options.alarm_time
-      and given.reset_time == options.reset_time
-      and given.lowest_priority == options.lowest_priority
-      and (every point: Text { muted.has(point) == is_muted(options, point) })
-      and (options.until?.moment == end or (options.until is none and Clock.now() returned end))
-  }
+  claim before machine.resume(_, _, settings, end) { follows_options(options, settings, end) }
 
   input = read_input(options)
   warn_of_unknown_points(input, state.points)
-  resumed = machine.resume(edit state.points, input.entries, input.rules, input.end, input.muted)
+  resumed = machine.resume(edit state.points, input.entries, input.settings, input.end)
   if resumed.passed_over > 0 {
     noun = if resumed.passed_over == 1 { "line" } else { "lines" }
     print_message("passed over {resumed.passed_over} {noun} that earlier runs took or went past")
@@ -152,7 +146,7 @@ fn run_with_state(options: Options, file: cli.File) -> Outcome {
   }
 
   // No timer runs past the present, whatever --until says.
-  claim before machine.resume(_, _, _, end, _) {
+  claim before machine.resume(_, _, _, end) {
     any Clock.now() returned now { end <= now }
   }
 

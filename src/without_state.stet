@@ -2,18 +2,12 @@
 part of main
 
 fn replay_logs(options: Options) -> Replay {
-  // The notices are the state machine's, under the rules that the options give.
+  // The notices are the state machine's, under the settings that the options give.
   claim if succeeds {
-    any machine.replay(_, _, _, _) returned notices { notices == result.notices }
+    any machine.replay(_, _, _) returned notices { notices == result.notices }
   }
 
-  claim before machine.replay(_, given, end, muted) {
-    given.alarm_time == options.alarm_time
-      and given.reset_time == options.reset_time
-      and given.lowest_priority == options.lowest_priority
-      and (every point: Text { muted.has(point) == is_muted(options, point) })
-      and (options.until?.moment == end or (options.until is none and Clock.now() returned end))
-  }
+  claim before machine.replay(_, settings, end) { follows_options(options, settings, end) }
 
   // Nobody hears of a muted point.
   claim if succeeds {
@@ -29,7 +23,7 @@ fn replay_logs(options: Options) -> Replay {
 
   input = read_input(options)
   warn_of_unknown_points(input)
-  notices = machine.replay(input.entries, input.rules, input.end, input.muted)
+  notices = machine.replay(input.entries, input.settings, input.end)
   Replay { notices, outcome: input.outcome }
 }
 

@@ -8,6 +8,9 @@ pub type Priority = Int where 1 <= it <= 5
 // The priority of a point's latest alarm, or 0 if there's been none since its last reset.
 pub type Standing = Int where 0 <= it <= 5
 
+// An alarm time or a reset time.
+pub type Timer = Duration where it >= 0s
+
 // The defects and priorities of IEEE 802.1Q. `label` is the defect's name in logs and in mail.
 pub table Defect   | priority: Priority | label: Str         | meaning: Str {
   remote_defect    | 1                  | "remote-defect"    | "the far end reports a defect"

@@ -1,19 +1,16 @@
 // The fault notification state machine of one maintenance point.
-pub module
-
 part spec, due, lemmas, going_on
 
-import cfm { Change, Defect, Notice, PointState, Priority, Standing }
+import cfm { Change, Defect, Notice, PointState, Priority, Standing, Timer }
 import ./overlap
 
-pub type Timer = Duration where it >= 0s
-
-// A muted point raises no alarm. Its timers run as usual, and an alarm that stands is still reset.
-pub data Rules {
+// A run's settings as they apply to one point. A muted point raises no alarm. Its timers run as
+// usual, and an alarm that stands is still reset.
+internal data Rules {
   alarm_time: Timer,
   reset_time: Timer,
   lowest_priority: Priority,
-  is_muted: Bool = false,
+  is_muted: Bool,
 }
 
 type Generator {

@@ -1,4 +1,4 @@
-const usual = Rules { alarm_time: 3s, reset_time: 10s, lowest_priority: 2 }
+const usual = Rules { alarm_time: 3s, reset_time: 10s, lowest_priority: 2, is_muted: false }
 
 fn raise(second: u16, defect: Defect) -> Change {
   Change { time: Moment.from_seconds(second), defect, action: :raised }

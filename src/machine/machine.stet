@@ -3,27 +3,37 @@ pub module
 
 part ordering
 
-import cfm { Bookmark, Change, Entry, Notice, PointState }
+import cfm { Bookmark, Change, Entry, Notice, PointState, Priority, Timer }
 import ./generator { Rules }
 import ./overlap
 
+pub data Settings {
+  alarm_time: Timer,
+  reset_time: Timer,
+  lowest_priority: Priority,
+  muted: Set<Text> = Set(),
+}
+
+fn Settings.rules_for(self, point: Str) -> Rules {
+  Rules {
+    alarm_time: @alarm_time,
+    reset_time: @reset_time,
+    lowest_priority: @lowest_priority,
+    is_muted: @muted.has(point),
+  }
+}
+
 // Returns every alarm and reset up to and including the time `end`, by time and then by point.
 // The entries may be in any order. Those that have the same time are replayed in the order given.
-// Each point has the same `rules`, except that it's muted if and only if it's in `muted`.
-pub fn replay(
-  entries: [Entry],
-  rules: Rules,
-  end: Moment,
-  muted: Set<Text> = Set(),
-) -> List<Notice> {
+pub fn replay(entries: [Entry], settings: Settings, end: Moment) -> List<Notice> {
   // Each point is judged by its own lines alone, and its notices keep their order among the others.
   claim every point: Text {
     lines = lines_of(point, entries, end)
-    is_replay_of(point, notices_of(point, result), lines, rules_of(point, rules, muted), end)
+    is_replay_of(point, notices_of(point, result), lines, rules_of(point, settings), end)
   }
 
   // Nothing was sent for a muted point, so it has no reset either.
-  claim every notice in result { not muted.has(notice.point) }
+  claim every notice in result { not settings.muted.has(notice.point) }
 
   claim result.sorted((a, b) => is_mailed_before(a, b))
   claim every notice in result { notice.time <= end }
@@ -34,22 +44,16 @@ pub fn replay(
     invariant every notice in notices { by_point.has(notice.point) and not _rest.has(notice.point) }
     invariant is_in_time_order_by_point(notices)
     invariant every notice in notices { notice.time <= end }
-    invariant every notice in notices { not muted.has(notice.point) }
+    invariant every notice in notices { not settings.muted.has(notice.point) }
     invariant every other, lines in by_point {
       _rest.has(other)
-        or is_replay_of(
-          other,
-          notices_of(other, notices),
-          lines,
-          rules_of(other, rules, muted),
-          end,
-        )
+        or is_replay_of(other, notices_of(other, notices), lines, rules_of(other, settings), end)
     }
 
     in_order = changes.sorted_by(change => change.time)
-    own_rules = Rules { ..rules, is_muted: muted.has(point) }
-    own = generator.notices_for(point, in_order, own_rules, end)
-    prove is_replay_of(point, own, changes, own_rules, end)
+    rules = settings.rules_for(point)
+    own = generator.notices_for(point, in_order, rules, end)
+    prove is_replay_of(point, own, changes, rules, end)
     proof adding_a_point(point, own, notices)
     notices.append(own)
   }
@@ -57,7 +61,7 @@ pub fn replay(
   prove every point: Text {
     if not by_point.has(point) {
       notices_of(point, notices) == []
-        and is_replay_of(point, [], [], rules_of(point, rules, muted), end)
+        and is_replay_of(point, [], [], rules_of(point, settings), end)
     }
   }
 
@@ -72,9 +76,8 @@ pub data Resumed { notices: List<Notice>, passed_over: Int }
 pub fn resume(
   edit states: Map<Text, PointState>,
   entries: [Entry],
-  rules: Rules,
+  settings: Settings,
   end: Moment,
-  muted: Set<Text> = Set(),
 ) -> Resumed {
   // Each point goes on from its own state, and its notices keep their order among the others.
   claim every point: Text {
@@ -82,12 +85,14 @@ pub fn resume(
     own = notices_of(point, result.notices)
     match starting_state((old states).get(point), lines) {
       some(before) => states.get(point) is some(after)
-        and is_resumed(point, own, before, after, lines, rules_of(point, rules, muted), end)
+        and is_resumed(point, own, before, after, lines, rules_of(point, settings), end)
       none => not states.has(point) and own == []
     }
   }
 
-  claim every notice in result.notices { not muted.has(notice.point) or notice.kind is :reset }
+  claim every notice in result.notices {
+    not settings.muted.has(notice.point) or notice.kind is :reset
+  }
 
   claim result.notices.sorted((a, b) => is_mailed_before(a, b))
   claim every notice in result.notices { notice.time <= end }
@@ -102,7 +107,10 @@ pub fn resume(
     invariant every notice in notices { started.has(notice.point) and not _rest.has(notice.point) }
     invariant is_in_time_order_by_point(notices)
     invariant every notice in notices { notice.time <= end }
-    invariant every notice in notices { not muted.has(notice.point) or notice.kind is :reset }
+    invariant every notice in notices {
+      not settings.muted.has(notice.point) or notice.kind is :reset
+    }
+
     invariant every other: Text { states.has(other) == started.has(other) }
     invariant every other, before in started {
       lines = by_point.get(other) else []
@@ -111,12 +119,12 @@ pub fn resume(
           identical(after, before)
         } else {
           own = notices_of(other, notices)
-          is_resumed(other, own, before, after, lines, rules_of(other, rules, muted), end)
+          is_resumed(other, own, before, after, lines, rules_of(other, settings), end)
         }
     }
 
-    own_rules = Rules { ..rules, is_muted: muted.has(point) }
-    run = resume_point(point, edit state, by_point.get(point) else [], own_rules, end)
+    rules = settings.rules_for(point)
+    run = resume_point(point, edit state, by_point.get(point) else [], rules, end)
     passed_over += run.passed_over
     proof adding_a_point(point, run.notices, notices)
     notices.append(run.notices)
@@ -229,9 +237,11 @@ spec fn starting_state(saved: PointState?, lines: [Change]) -> PointState? {
   PointState { bookmark: Bookmark { time } }
 }
 
-// All that a point's rules take from `muted` is whether its own name is there.
-spec fn rules_of(point: Str, rules: Rules, muted: Set<Text>) -> Rules {
-  Rules { ..rules, is_muted: muted.has(point) }
+// All that a point's rules take from `muted` is whether its own name is there. This is written
+// apart from `Settings.rules_for`, which it checks.
+spec fn rules_of(point: Str, settings: Settings) -> Rules {
+  Settings { alarm_time, reset_time, lowest_priority, muted } = settings
+  Rules { alarm_time, reset_time, lowest_priority, is_muted: muted.has(point) }
 }
 
 // One point's changes up to `end`, in the order given.

@@ -105,20 +105,32 @@ fn run_models(
   expected
 }
 
-fn names(points: [Point]) -> Set<Text> { Set.of(points.map(point => "{point.name}")) }
+// A run's settings, apart from muting, in whole seconds.
+data Limits { alarm: Seconds, reset: Seconds, lowest: Priority }
+
+const usual = Limits { alarm: 3, reset: 5, lowest: 1 }
+
+fn Limits.settings(self, muted: [Point] = []) -> Settings {
+  Settings {
+    alarm_time: @alarm * 1s,
+    reset_time: @reset * 1s,
+    lowest_priority: @lowest,
+    muted: Set.of(muted.map(point => "{point.name}")),
+  }
+}
 
 fn expect_same_as_model(
   lines: [Line],
-  alarm: Int,
-  reset: Int,
+  alarm: Seconds,
+  reset: Seconds,
   lowest: Priority,
   last_second: Int,
   muted: [Point] = [],
 ) {
   var models = [Model {}, Model {}]
   expected = run_models(edit models, lines, alarm, reset, lowest, last_second, muted)
-  rules = Rules { alarm_time: alarm * 1s, reset_time: reset * 1s, lowest_priority: lowest }
-  expect replay(lines.map(entry), rules, Moment.from_seconds(last_second), names(muted)) == expected
+  settings = Limits { alarm, reset, lowest }.settings(muted)
+  expect replay(lines.map(entry), settings, Moment.from_seconds(last_second)) == expected
 }
 
 test "matches a model that counts the seconds" (
@@ -154,8 +166,8 @@ test "one point's defects don't affect another's" {
     Line { second: 0, point: :a, defect: :lost_checks, action: :raised },
     Line { second: 5, point: :a, defect: :lost_checks, action: :cleared },
   ]
-  rules = Rules { alarm_time: 3s, reset_time: 10s, lowest_priority: 1 }
-  notices = replay(lines.map(entry), rules, Moment.from_seconds(60))
+  settings = Settings { alarm_time: 3s, reset_time: 10s, lowest_priority: 1 }
+  notices = replay(lines.map(entry), settings, Moment.from_seconds(60))
   expect notices.map(notice => "{notice.time.seconds()} {notice.point}") == ["3 a", "3 b", "15 a"]
 }
 
@@ -164,17 +176,9 @@ test "an alarm stays ahead of a reset that has the same time" {
     Line { second: 1, point: :a, defect: :lost_checks, action: :raised },
     Line { second: 1, point: :a, defect: :lost_checks, action: :cleared },
   ]
-  rules = Rules { alarm_time: 0s, reset_time: 0s, lowest_priority: 1 }
-  notices = replay(lines.map(entry), rules, Moment.from_seconds(1))
+  settings = Settings { alarm_time: 0s, reset_time: 0s, lowest_priority: 1 }
+  notices = replay(lines.map(entry), settings, Moment.from_seconds(1))
   expect notices.map(notice => notice.kind) == [:alarm(:lost_checks), :reset]
-}
-
-data Settings { alarm: Seconds, reset: Seconds, lowest: Priority }
-
-const usual = Settings { alarm: 3, reset: 5, lowest: 1 }
-
-fn Settings.rules(self) -> Rules {
-  Rules { alarm_time: @alarm * 1s, reset_time: @reset * 1s, lowest_priority: @lowest }
 }
 
 // Runs that go on from one another.
@@ -184,10 +188,10 @@ fn Runs.next(
   edit self,
   lines: [Line],
   end: LastSecond,
-  settings: Settings = usual,
+  limits: Limits = usual,
   muted: [Point] = [],
 ) -> Resumed {
-  resume(edit @states, lines.map(entry), settings.rules(), Moment.from_seconds(end), names(muted))
+  resume(edit @states, lines.map(entry), limits.settings(muted), Moment.from_seconds(end))
 }
 
 // Describes each notice by its second and its kind, as in "3 lost-checks, 15 reset".
@@ -216,7 +220,7 @@ test "timers run on in a run that has no lines, and a line after the end is left
 
 test "a line that's dated before a notice counts at its own time, and the notice stands" {
   var runs = Runs {}
-  slow = Settings { alarm: 5, reset: 1, lowest: 1 }
+  slow = Limits { alarm: 5, reset: 1, lowest: 1 }
   expect runs.next([raise(0)], 30, slow).outcome() == "5 lost-checks"
   expect runs.next([clear(1)], 30, slow).outcome() == "2 reset"
   expect runs.next([raise(1, :mac_status)], 30, slow).outcome() == "6 mac-status"
@@ -225,11 +229,11 @@ test "a line that's dated before a notice counts at its own time, and the notice
 test "each run applies its own settings to the timers that are running" {
   var runs = Runs {}
   lines = [raise(0), raise(20, :remote_defect)]
-  expect runs.next(lines, 30, Settings { ..usual, lowest: 4 }).outcome() == ""
+  expect runs.next(lines, 30, Limits { ..usual, lowest: 4 }).outcome() == ""
 
   // These end before the latest line, and no timer runs past their end.
-  expect runs.next([], 4, Settings { ..usual, alarm: 5 }).outcome() == ""
-  expect runs.next([], 4, Settings { ..usual, alarm: 4 }).outcome() == "4 lost-checks"
+  expect runs.next([], 4, Limits { ..usual, alarm: 5 }).outcome() == ""
+  expect runs.next([], 4, Limits { ..usual, alarm: 4 }).outcome() == "4 lost-checks"
 }
 
 test "an alarm from before the muting gets its reset, and the muted alarms get none" {
@@ -252,7 +256,7 @@ data Split { last: Second, later: Seconds, repeats: Bool }
 test "however the lines are split among runs, each point gets the notices of one replay" (
   lines: List<Line>,
   splits: List<Split>,
-  settings: Settings,
+  limits: Limits,
 ) {
   var runs = Runs {}, notices = List<Notice>(), taken_up_to = -1
   for split in splits.sorted_by(split => split.last) {
@@ -260,19 +264,19 @@ test "however the lines are split among runs, each point gets the notices of one
     new = given.filter(line => line.second > taken_up_to)
     to_come = lines.filter(line => line.second > split.last).map(line => line.second)
     end = min(split.last + split.later, to_come.min() else 34)
-    run = runs.next(if split.repeats { given } else { new }, end, settings)
+    run = runs.next(if split.repeats { given } else { new }, end, limits)
     expect run.passed_over == if split.repeats { given.size - new.size } else { 0 }
     notices.extend(run.notices)
     taken_up_to = split.last
   }
 
-  notices.extend(runs.next(lines, 34, settings).notices)
-  whole = replay(lines.map(entry), settings.rules(), Moment.from_seconds(34))
+  notices.extend(runs.next(lines, 34, limits).notices)
+  whole = replay(lines.map(entry), limits.settings(), Moment.from_seconds(34))
   expect notices.sorted_by(notice => notice.point[..])
     == whole.sorted_by(notice => notice.point[..])
 }
 
-data Run { lines: List<Line>, end: LastSecond, settings: Settings, mutes_a: Bool }
+data Run { lines: List<Line>, end: LastSecond, limits: Limits, mutes_a: Bool }
 
 fn Run.muted(self) -> List<Point> {
   if @mutes_a { [:a] } else { [] }
@@ -286,9 +290,9 @@ test "runs that go on from one another match the model" (given: List<Run>) {
       models[Int(point)].new_lines(lines.filter(line => line.point == point))
     })
 
-    Settings { alarm, reset, lowest } = run.settings
+    Limits { alarm, reset, lowest } = run.limits
     notices = run_models(edit models, new, alarm, reset, lowest, run.end, run.muted())
-    expect runs.next(run.lines, run.end, run.settings, run.muted())
+    expect runs.next(run.lines, run.end, run.limits, run.muted())
       == Resumed { notices, passed_over: lines.size - new.size }
   }
 }
@@ -298,7 +302,7 @@ test "whatever the runs are given, alarms escalate, a reset follows one, and a r
 ) {
   var runs = Runs {}, standing = Map<Text, Int>()
   for run in given {
-    for notice in runs.next(run.lines, run.end, run.settings, run.muted()).notices {
+    for notice in runs.next(run.lines, run.end, run.limits, run.muted()).notices {
       expect notice.time <= Moment.from_seconds(run.end)
       edit priority = standing.get_or_insert(notice.point, 0)
       if notice.kind is :alarm(defect) {
@@ -311,7 +315,7 @@ test "whatever the runs are given, alarms escalate, a reset follows one, and a r
     }
 
     passed_over = run.lines.count(line => line.second <= run.end)
-    expect runs.next(run.lines, run.end, run.settings, run.muted())
+    expect runs.next(run.lines, run.end, run.limits, run.muted())
       == Resumed { notices: [], passed_over }
   }
 }
@@ -321,8 +325,8 @@ test "a muted point never alarms, and the other's notices and state are as witho
 ) {
   var muting = Runs {}, plain = Runs {}
   for run in given {
-    notices = muting.next(run.lines, run.end, run.settings, run.muted()).notices
-    unmuted = plain.next(run.lines, run.end, run.settings).notices
+    notices = muting.next(run.lines, run.end, run.limits, run.muted()).notices
+    unmuted = plain.next(run.lines, run.end, run.limits).notices
     expect not run.mutes_a or notices.all(notice => notice.point == "b" or notice.kind is :reset)
     expect notices.filter(notice => notice.point == "b")
       == unmuted.filter(notice => notice.point == "b")
