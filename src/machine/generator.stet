@@ -52,21 +52,21 @@ type Generator {
   claim @alarmed_priority == standing_after(@first_priority, @notices)
 
 // Returns the alarms and resets that one point's changes lead to by the time `end`, in order.
-internal fn notices_for(point: Str, changes: [Change], rules: Rules, end: Moment) -> List<Notice> {
+internal fn replay(point: Str, changes: [Change], rules: Rules, end: Moment) -> List<Notice> {
   proved require is_in_order_up_to(changes, end)
 
   claim keeps_the_rules(result, point, changes, rules, end)
 
   start = changes.first()?.time else end
   var generator = Generator { point, rules, now: start }
-  generator.replay(changes, end)
+  generator.run_through(changes, end)
   proof splitting_changes_nothing(point, [], start, changes, rules, end)
   proof due_notices_are_in_order(point, changes, rules, end)
   proof due_notices_are_timely(point, changes, rules, end)
   generator.notices
 }
 
-// Like `notices_for`, but goes on from `state`, and leaves that as the next run needs it.
+// Like `replay`, but goes on from `state`, and leaves that as the next run needs it.
 internal fn resume(
   point: Str,
   edit state: PointState,
@@ -96,7 +96,7 @@ internal fn resume(
     first_priority: proof_only(state.alarmed_priority),
   }
 
-  generator.replay(changes, end)
+  generator.run_through(changes, end)
   spec notices = generator.notices
 
   // allow(slow-guard): at most five defects are raised.
@@ -119,7 +119,8 @@ internal fn resume(
   generator.notices
 }
 
-fn Generator.replay(edit self, changes: [Change], end: Moment) {
+// Applies each change at its time, and then lets time pass until `end`.
+fn Generator.run_through(edit self, changes: [Change], end: Moment) {
   proved require @notices.is_empty() and is_in_order_up_to(changes, end)
   proved require every change in changes { change.time >= @now }
 

@@ -10,7 +10,7 @@ fn clear(second: u16, defect: Defect) -> Change {
 
 // Describes each notice by its second and its kind, as in "3 lost-checks, 15 reset".
 fn outcome(changes: [Change], rules: Rules = usual, end: u16 = 1000) -> Text {
-  notices = notices_for("a", changes, rules, Moment.from_seconds(end))
+  notices = replay("a", changes, rules, Moment.from_seconds(end))
   notices
     .map(notice => match notice.kind {
       :alarm(defect) => "{notice.time.seconds()} {defect.label}"

@@ -1,4 +1,12 @@
 // Replays the entries of many maintenance points, each through a state machine of its own.
+//
+// There are two ways in: `replay` for a run without a state file, and `resume` for one with it.
+// They run the same machine, but `replay` has each point's whole log. So it can promise more, such
+// as that no notice is late, and it doesn't spend time on states and bookmarks that nobody would
+// save.
+//
+//     replay -> replay_point -> generator.replay -> Generator.run_through
+//     resume -> resume_point -> generator.resume -> Generator.run_through
 pub module
 
 part ordering
@@ -50,10 +58,7 @@ pub fn replay(entries: [Entry], settings: Settings, end: Moment) -> List<Notice>
         or is_replay_of(other, notices_of(other, notices), lines, rules_of(other, settings), end)
     }
 
-    in_order = changes.sorted_by(change => change.time)
-    rules = settings.rules_for(point)
-    own = generator.notices_for(point, in_order, rules, end)
-    prove is_replay_of(point, own, changes, rules, end)
+    own = replay_point(point, changes, settings.rules_for(point), end)
     proof adding_a_point(point, own, notices)
     notices.append(own)
   }
@@ -67,6 +72,15 @@ pub fn replay(entries: [Entry], settings: Settings, end: Moment) -> List<Notice>
 
   sort_for_mailing(edit notices)
   notices
+}
+
+fn replay_point(point: Str, changes: [Change], rules: Rules, end: Moment) -> List<Notice> {
+  proved require every change in changes { change.time <= end }
+
+  claim is_replay_of(point, result, changes, rules, end)
+
+  in_order = changes.sorted_by(change => change.time)
+  generator.replay(point, in_order, rules, end)
 }
 
 pub data Resumed { notices: List<Notice>, passed_over: Int }
@@ -134,22 +148,6 @@ pub fn resume(
   Resumed { notices, passed_over }
 }
 
-// A point that has no state yet starts clear, at its first line.
-fn add_new_points(edit states: Map<Text, PointState>, by_point: Map<Text, List<Change>>) {
-  claim every point: Text {
-    identical(
-      states.get(point),
-      starting_state((old states).get(point), by_point.get(point) else []),
-    )
-  }
-
-  for point, changes in by_point {
-    if not states.has(point) and changes.map(change => change.time).min() is some(time) {
-      states[point] = PointState { bookmark: Bookmark { time } }
-    }
-  }
-}
-
 fn resume_point(
   point: Str,
   edit state: PointState,
@@ -165,6 +163,22 @@ fn resume_point(
   new = overlap.new_changes(state.bookmark, in_order)
   notices = generator.resume(point, edit state, new, rules, end)
   Resumed { notices, passed_over: changes.size - new.size }
+}
+
+// A point that has no state yet starts clear, at its first line.
+fn add_new_points(edit states: Map<Text, PointState>, by_point: Map<Text, List<Change>>) {
+  claim every point: Text {
+    identical(
+      states.get(point),
+      starting_state((old states).get(point), by_point.get(point) else []),
+    )
+  }
+
+  for point, changes in by_point {
+    if not states.has(point) and changes.map(change => change.time).min() is some(time) {
+      states[point] = PointState { bookmark: Bookmark { time } }
+    }
+  }
 }
 
 // Returns each point's changes up to `end`, in the order given.
