@@ -19,7 +19,7 @@ pub fn load(path: Path) -> State? fails io.Error | storing.Problem {
   storing.decode(read_bytes(file))
 }
 
-// Unlike `read_all`, this doesn't give up on a file whose marks keep changing.
+// Unlike `read_all`, this doesn't give up on a file whose flags keep changing.
 fn read_bytes(file: io.File) -> List<u8> {
   if file.stat().kind is not :file { fail file.error(:not_file) }
   file.read_exact(0, file.size()) else fail file.error(:changed)
@@ -71,7 +71,7 @@ pub fn Held.save(take self, path: Path, state: State) -> Saved
   }
 
   var saved = Saved { file, size: contents.size }
-  saved.mark_step(path) catch cause {
+  saved.set_next_flag(path) catch cause {
     is_undone = saved.undo(path, was_missing)
     saved.close()
     if is_undone { fail cause } else { fail MayHaveChanged { cause } }
@@ -86,7 +86,7 @@ fn replace_and_lock(path: Path, snapshot: Snapshot, contents: [u8]) -> io.File {
   }
 
   // The save made a new file, which another run may lock first. That run finds the old state in it,
-  // since the new one only comes into force with the first mark.
+  // since the new one only comes into force with the first flag.
   file = open_locked(path)
   if read_bytes(file) != contents { fail InUse {} }
   file
@@ -103,10 +103,10 @@ fn remove_locked(path: Path, file: io.File) {
   io.remove(file_details.resolve_link(path))
 }
 
-// Takes back the first mark, which reads as set even if its sync failed, and removes a file that
+// Takes back the first flag, which reads as set even if its sync failed, and removes a file that
 // was missing. Returns whether that has certainly worked.
 fn Saved.undo(self, path: Path, was_missing: Bool) -> Bool {
-  @clear_first_mark(path) catch _ {
+  @clear_first_flag(path) catch _ {
     if not was_missing { return false }
   }
 
@@ -118,10 +118,10 @@ fn Saved.undo(self, path: Path, was_missing: Bool) -> Bool {
 }
 
 // A handle whose sync has failed takes no more writes, so this opens another.
-fn Saved.clear_first_mark(self, path: Path) {
+fn Saved.clear_first_flag(self, path: Path) {
   file = io.open_to_write(path, create: false)
   if not file.stat().is_same_file(@file.stat()) { fail io.error(path, :changed) }
-  write_mark(file, storing.mark_offset(@size, 0), storing.to_do) catch e {
+  write_flag(file, storing.flag_offset(@size, 0), storing.to_do) catch e {
     close_after_failure(file)
     fail e
   }
@@ -138,18 +138,18 @@ fn close_after_failure(take file: io.File) {
 // Records that the first of the mails that are still waiting was accepted.
 pub fn Saved.record_sent(edit self, path: Path) fails io.Error {
   // A mail that has gone is recorded even after Ctrl-C.
-  as_cleanup(() => @mark_step(path))
+  as_cleanup(() => @set_next_flag(path))
 }
 
-fn Saved.mark_step(edit self, path: Path) {
-  write_mark(@file, storing.mark_offset(@size, @steps_done), storing.done)
+fn Saved.set_next_flag(edit self, path: Path) {
+  write_flag(@file, storing.flag_offset(@size, @steps_done), storing.done)
 
   // Writing still succeeds if the file has been moved away, but the next run wouldn't see it.
   if not is_at(path, @file) { fail io.error(path, :changed) }
   @steps_done += 1
 }
 
-fn write_mark(file: io.File, at: Int, mark: u8) {
-  file.write_at(at, [mark])
+fn write_flag(file: io.File, at: Int, flag: u8) {
+  file.write_at(at, [flag])
   file.sync()
 }

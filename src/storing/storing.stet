@@ -1,9 +1,9 @@
 // What a run leaves for the next, and its bytes in the state file. Those are the heading, the
-// `Contents`, a CRC-32 of both, and then a mark of one byte for each step that the run has to take.
+// `Contents`, a CRC-32 of both, and then a flag of one byte for each step that the run has to take.
 //
-// A run saves the whole file once, and then only sets the marks, each of which is written whole or
+// A run saves the whole file once, and then only sets the flags, each of which is written whole or
 // not at all. The first step is to bring the new state into force, and each of the others is to
-// send a waiting mail. The marks are set from the last byte back, so that a reader who gets the
+// send a waiting mail. The flags are set from the last byte back, so that a reader who gets the
 // bytes in order while they're being set never sees a gap.
 pub module
 
@@ -40,7 +40,8 @@ Contents is Bytes { is_saved = true }
 
 const heading = "cfm-mailer state\n"
 
-// These differ in many bits, so that damage is unlikely to turn one into the other.
+// A flag that's clear, and one that's set. They differ in many bits, so that damage is unlikely to
+// turn one into the other.
 internal const to_do: u8 = '.'
 internal const done: u8 = 'Q'
 
@@ -50,7 +51,7 @@ pub table Problem | message: Str {
   damaged         | "is damaged"
 }
 
-// Returns a file in which no step is marked as done.
+// Returns a file in which no flag is set.
 internal fn encode(take before: State, take after: State) -> List<u8> {
   steps = 1 + after.waiting.size
   var file = copy heading.bytes
@@ -60,10 +61,10 @@ internal fn encode(take before: State, take after: State) -> List<u8> {
   file
 }
 
-// Where the mark is for the step that follows the first `steps_done`.
-internal fn mark_offset(file_size: Size, steps_done: Size) -> Int { file_size - 1 - steps_done }
+// Where the flag is for the step that follows the first `steps_done`.
+internal fn flag_offset(file_size: Size, steps_done: Size) -> Int { file_size - 1 - steps_done }
 
-// Returns the state as of the last step that's marked as done.
+// Returns the state as of the last step whose flag is set.
 internal fn decode(file: [u8]) -> State fails Problem {
   if file.is_empty() { fail Problem.empty }
   if not file.starts_with(heading) { fail Problem.not_ours }
@@ -73,13 +74,13 @@ internal fn decode(file: [u8]) -> State fails Problem {
     bytes.try_decode_at<Contents>(file, edit at) else fail Problem.damaged
   if file.be32(at) != crc.crc32(0, file[..at]) { fail Problem.damaged }
 
-  marks = file[at + 4..]
-  left = marks.count(mark => mark == to_do)
-  if marks.size != 1 + after.waiting.size or marks[left..].any(mark => mark != done) {
+  flags = file[at + 4..]
+  left = flags.count(flag => flag == to_do)
+  if flags.size != 1 + after.waiting.size or flags[left..].any(flag => flag != done) {
     fail Problem.damaged
   }
 
-  if left == marks.size { return before }
+  if left == flags.size { return before }
 
   var state = after
   state.mark_sent(state.waiting.size - left)

@@ -22,11 +22,11 @@ fn later_state() -> State {
 
 fn file_after(steps: Size) -> List<u8> {
   var file = encode(earlier_state(), later_state())
-  for step in 0..steps { file[mark_offset(file.size, step)] = done }
+  for step in 0..steps { file[flag_offset(file.size, step)] = done }
   file
 }
 
-test "the first mark brings the new state into force, and each of the others sends a mail" {
+test "the first flag brings the new state into force, and each of the others sends a mail" {
   expect decode(file_after(0)) == earlier_state()
   expect decode(file_after(1)) == later_state()
 
@@ -57,8 +57,8 @@ test "a file is refused if it's cut anywhere, is added to, or has any bit flippe
   expect decode(file + [each(to_do, done, '\n')]) fails :damaged
 }
 
-test "a file whose marks have a gap is refused" {
+test "a file whose flags have a gap is refused" {
   var file = file_after(1)
-  file[mark_offset(file.size, 2)] = done
+  file[flag_offset(file.size, 2)] = done
   expect decode(file) fails :damaged
 }
