@@ -36,14 +36,14 @@ spec fn all_were_recorded() -> Bool {
     and state_file.Saved.record_sent.calls.size == Outbox.send.calls.size
 }
 
-fn mail_waiting(notices: [Notice], path: Path, edit saved: state_file.Saved) {
+fn mail_waiting(notices: [Notice], edit saved: state_file.Saved) {
   // The mails go out in order, each only if all before it were accepted and recorded.
   claim before Outbox.send(notice) {
     all_were_recorded() and notices.get(Outbox.send.calls.size) == notice
   }
 
   // Nothing is recorded but a mail that has just been accepted.
-  claim before state_file.Saved.record_sent(_, _) {
+  claim before state_file.Saved.record_sent(_) {
     all_were_accepted() and state_file.Saved.record_sent.calls.size + 1 == Outbox.send.calls.size
   }
 
@@ -54,7 +54,7 @@ fn mail_waiting(notices: [Notice], path: Path, edit saved: state_file.Saved) {
   mail_and_print(
     notices,
     skip: 0,
-    record: sent => saved.record_sent(path) catch e {
+    record: sent => saved.record_sent() catch e {
       problem = "mail {sent} of {notices.size} was sent, but couldn't be recorded in {e}"
       fail Failure.bad_state("{problem}. Mailing has stopped, and that mail may go twice")
     },
@@ -71,9 +71,9 @@ fn preview_with_state(options: Options, path: Path) -> Outcome {
 
 fn mail_with_state(options: Options, path: Path) -> Outcome {
   // What's mailed is all that's waiting after the replay, and it's in the file before any goes.
-  claim before mail_waiting(notices, _, _) {
+  claim before mail_waiting(notices, _) {
     (any resume_logs(_, _) returned replayed { replayed.notices == notices })
-      and any state_file.Held.save(_, _, stored) returned _ { stored.waiting == notices }
+      and any state_file.Held.save(_, stored) returned _ { stored.waiting == notices }
   }
 
   if relay.only_prints() {
@@ -85,9 +85,9 @@ fn mail_with_state(options: Options, path: Path) -> Outcome {
   held = state_file.hold(path)
   var state = copy held.state
   replay = resume_logs(options, edit state)
-  var saved = held.save(path, state)
+  var saved = held.save(state)
   with Outbox = edit outbox {
-    mail_waiting(replay.notices, path, edit saved) catch e {
+    mail_waiting(replay.notices, edit saved) catch e {
       saved.close()
       fail e
     }
@@ -102,7 +102,7 @@ fn mark_as_sent(options: Options, path: Path) -> Outcome {
   var state = copy held.state
   replay = resume_logs(options, edit state)
   state.mark_sent(state.waiting.size)
-  _saved = held.save(path, state)
+  _saved = held.save(state)
 
   io.with_stdout(add => for notice in replay.notices { add("{output_line(notice)}\n") }) catch _ {
     fail Failure.output_lost("every mail was marked as sent, but not all could be printed")
@@ -141,7 +141,7 @@ fn run_with_state(options: Options, file: cli.File) -> Outcome {
   claim mail_waiting.calls.size <= 1
 
   // Nothing is saved, and so nothing is mailed, until every log has been read without a fault.
-  claim before state_file.Held.save(_, _, _) {
+  claim before state_file.Held.save(_, _) {
     resume_logs returned _ and read_log never failed and parsing.parse_line never failed
   }
 

@@ -40,39 +40,38 @@ fn open_locked(path: Path) -> io.File {
 
 // A state file that this run has read, and has yet to save. A missing one can't be locked, so it's
 // the save that refuses all but the first of the runs that would create it.
-pub unique type Held { pub readonly state: State, snapshot: Snapshot, lock: io.File? }
+pub unique type Held { pub readonly state: State, path: Path, snapshot: Snapshot, lock: io.File? }
 
 pub fn hold(path: Path) -> Held fails InUse | io.Error | storing.Problem
     uses Clock, Log, Random, Timer, files {
   file = open_locked(path) catch io.Error { reason: :missing, .. } {
-    return Held { state: State {}, snapshot: Snapshot { bytes: none }, lock: none }
+    return Held { state: State {}, path, snapshot: Snapshot { bytes: none }, lock: none }
   }
 
   contents = read_bytes(file)
-  Held { state: storing.decode(contents), snapshot: Snapshot { bytes: contents }, lock: file }
+  Held { state: storing.decode(contents), path, snapshot: Snapshot { bytes: contents }, lock: file }
 }
 
 // A state file that this run has saved. It stays locked until this is dropped.
-pub unique type Saved { file: io.File, size: Size, steps_done: Size = 0 }
+pub unique type Saved { path: Path, file: io.File, size: Size, steps_done: Size = 0 }
 
 // If the disk fails, it leaves the state as it was, or else fails with `MayHaveChanged`.
-pub fn Held.save(take self, path: Path, state: State) -> Saved
-    fails InUse | MayHaveChanged | io.Error
+pub fn Held.save(take self, state: State) -> Saved fails InUse | MayHaveChanged | io.Error
     uses Clock, Log, Random, Timer, files, file_details.resolve_link {
   contents = storing.encode(@state, state)
   was_missing = @snapshot.bytes is none
-  file = replace_and_lock(path, @snapshot, contents) catch io.Error(cause) {
+  file = replace_and_lock(@path, @snapshot, contents) catch io.Error(cause) {
     // A new file may be in place. It holds the old state, so it only matters if there was none.
     if was_missing {
-      remove_if_it_has(path, contents) catch _ { fail MayHaveChanged { cause } }
+      remove_if_it_has(@path, contents) catch _ { fail MayHaveChanged { cause } }
     }
 
     fail cause
   }
 
-  var saved = Saved { file, size: contents.size }
-  saved.set_next_flag(path) catch cause {
-    is_undone = saved.undo(path, was_missing)
+  var saved = Saved { path: @path, file, size: contents.size }
+  saved.set_next_flag() catch cause {
+    is_undone = saved.undo(was_missing)
     saved.close()
     if is_undone { fail cause } else { fail MayHaveChanged { cause } }
   }
@@ -105,22 +104,22 @@ fn remove_locked(path: Path, file: io.File) {
 
 // Takes back the first flag, which reads as set even if its sync failed, and removes a file that
 // was missing. Returns whether that has certainly worked.
-fn Saved.undo(self, path: Path, was_missing: Bool) -> Bool {
-  @clear_first_flag(path) catch _ {
+fn Saved.undo(self, was_missing: Bool) -> Bool {
+  @clear_first_flag() catch _ {
     if not was_missing { return false }
   }
 
   if was_missing {
-    remove_locked(path, @file) catch _ { return false }
+    remove_locked(@path, @file) catch _ { return false }
   }
 
   true
 }
 
 // A handle whose sync has failed takes no more writes, so this opens another.
-fn Saved.clear_first_flag(self, path: Path) {
-  file = io.open_to_write(path, create: false)
-  if not file.stat().is_same_file(@file.stat()) { fail io.error(path, :changed) }
+fn Saved.clear_first_flag(self) {
+  file = io.open_to_write(@path, create: false)
+  if not file.stat().is_same_file(@file.stat()) { fail io.error(@path, :changed) }
   write_flag(file, storing.flag_offset(@size, 0), storing.to_do) catch e {
     close_after_failure(file)
     fail e
@@ -136,16 +135,16 @@ fn close_after_failure(take file: io.File) {
 }
 
 // Records that the first of the mails that are still waiting was accepted.
-pub fn Saved.record_sent(edit self, path: Path) fails io.Error {
+pub fn Saved.record_sent(edit self) fails io.Error {
   // A mail that has gone is recorded even after Ctrl-C.
-  as_cleanup(() => @set_next_flag(path))
+  as_cleanup(() => @set_next_flag())
 }
 
-fn Saved.set_next_flag(edit self, path: Path) {
+fn Saved.set_next_flag(edit self) {
   write_flag(@file, storing.flag_offset(@size, @steps_done), storing.done)
 
   // Writing still succeeds if the file has been moved away, but the next run wouldn't see it.
-  if not is_at(path, @file) { fail io.error(path, :changed) }
+  if not is_at(@path, @file) { fail io.error(@path, :changed) }
   @steps_done += 1
 }
 

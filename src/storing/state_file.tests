@@ -12,18 +12,18 @@ test "a missing file is only created by a save, and each mail is recorded as it 
   held = hold("state")
   expect held.state == State {} and load("state") is none
 
-  var saved = held.save("state", waiting_for(["a", "b"]))
+  var saved = held.save(waiting_for(["a", "b"]))
   expect load("state") == waiting_for(["a", "b"])
-  saved.record_sent("state")
+  saved.record_sent()
   expect load("state") == waiting_for(["b"])
 }
 
 test "a file is in use from when it's read until the run ends" {
-  _ = hold("state").save("state", waiting_for(["a"]))
+  _ = hold("state").save(waiting_for(["a"]))
   held = hold("state")
   expect hold("state") fails InUse {}
 
-  saved = held.save("state", waiting_for(["b"]))
+  saved = held.save(waiting_for(["b"]))
   expect hold("state") fails InUse {}
   expect hold("other").state == State {}
 
@@ -33,19 +33,19 @@ test "a file is in use from when it's read until the run ends" {
 
 test "of two runs that found the file missing, only the first saves it" {
   (first, second) = (hold("state"), hold("state"))
-  _ = first.save("state", waiting_for(["a"]))
-  expect second.save("state", waiting_for(["b"])) fails InUse {}
+  _ = first.save(waiting_for(["a"]))
+  expect second.save(waiting_for(["b"])) fails InUse {}
   expect load("state") == waiting_for(["a"])
 }
 
 test "a mail isn't recorded in a file that has been removed" {
-  var saved = hold("state").save("state", waiting_for(["a"]))
+  var saved = hold("state").save(waiting_for(["a"]))
   io.remove("state")
-  expect saved.record_sent("state") fails io.Error { reason: :missing, .. }
+  expect saved.record_sent() fails io.Error { reason: :missing, .. }
 }
 
 test "a mail isn't recorded in a file that has been moved" {
-  var saved = hold("state").save("state", waiting_for(["a"]))
+  var saved = hold("state").save(waiting_for(["a"]))
   io.rename("state", "moved")
-  expect saved.record_sent("state") fails io.Error { reason: :changed, .. }
+  expect saved.record_sent() fails io.Error { reason: :changed, .. }
 }
