@@ -55,23 +55,23 @@ pub fn hold(path: Path) -> Held fails InUse | io.Error | storing.Problem
 // A state file that this run has saved. It stays locked until this is dropped.
 pub unique type Saved { path: Path, file: io.File, size: Size, steps_done: Size = 0 }
 
-// If the disk fails, it leaves the state as it was, or else fails with `MayHaveChanged`.
+// A save writes a new file, which still holds the old state, and then commits the new state by
+// setting the first flag.
+type SaveStep = writing(contents: [u8]) | committing(saved: read Saved)
+
+// What a failure leaves:
+// - `io.Error`: the state as it was, or no file if there was none.
+// - `InUse`: whatever the other run makes of the file. This run's state never came into force.
+// - `MayHaveChanged`: the old state or the new one, and perhaps a file where there was none.
 pub fn Held.save(take self, state: State) -> Saved fails InUse | MayHaveChanged | io.Error
     uses Clock, Log, Random, Timer, files, file_details.resolve_link {
   contents = storing.encode(@state, state)
-  was_missing = @snapshot.bytes is none
-  file = replace_and_lock(@path, @snapshot, contents) catch io.Error(cause) {
-    // A new file may be in place. It holds the old state, so it only matters if there was none.
-    if was_missing {
-      remove_if_it_has(@path, contents) catch _ { fail MayHaveChanged { cause } }
-    }
-
-    fail cause
+  var saved = @write_new_file(contents) catch io.Error(cause) {
+    if @undo(:writing(contents)) { fail cause } else { fail MayHaveChanged { cause } }
   }
 
-  var saved = Saved { path: @path, file, size: contents.size }
   saved.set_next_flag() catch cause {
-    is_undone = saved.undo(was_missing)
+    is_undone = @undo(:committing(saved))
     saved.close()
     if is_undone { fail cause } else { fail MayHaveChanged { cause } }
   }
@@ -79,59 +79,54 @@ pub fn Held.save(take self, state: State) -> Saved fails InUse | MayHaveChanged 
   saved
 }
 
-fn replace_and_lock(path: Path, snapshot: Snapshot, contents: [u8]) -> io.File {
-  snapshot.replace_if_unchanged(path, contents) catch io.Error { reason: :changed | :busy, .. } {
+fn Held.write_new_file(self, contents: [u8]) -> Saved {
+  @snapshot.replace_if_unchanged(@path, contents) catch io.Error { reason: :changed | :busy, .. } {
     fail InUse {}
   }
 
-  // The save made a new file, which another run may lock first. That run finds the old state in it,
-  // since the new one only comes into force with the first flag.
-  file = open_locked(path)
+  // Another run may lock the new file first. That run finds the old state in it.
+  file = open_locked(@path)
   if read_bytes(file) != contents { fail InUse {} }
-  file
+  Saved { path: @path, file, size: contents.size }
 }
 
-fn remove_if_it_has(path: Path, contents: [u8]) {
-  file = open_locked(path) catch io.Error { reason: :missing, .. } { return }
-  if read_bytes(file) == contents { remove_locked(path, file) }
+// Takes back what the step that failed may have done. Returns whether that has certainly worked.
+fn Held.undo(self, failed: SaveStep) -> Bool {
+  was_missing = @snapshot.bytes is none
+  match (failed, was_missing) {
+    // Whether the old file or the new one is in place, it holds the old state.
+    (:writing(_), false) => {}
+
+    // The new file may be in place, and this run has no lock on it.
+    (:writing(contents), true) => {
+      if lock_if_it_has(@path, contents) is some(file) { remove_locked(@path, file) }
+    }
+
+    // The flag reads as set even if its sync failed.
+    (:committing(saved), false) => saved.clear_first_flag()
+
+    // Removing the file is enough. The flag is cleared first in case that fails.
+    (:committing(saved), true) => {
+      saved.clear_first_flag() catch _ {}
+      remove_locked(@path, saved.file)
+    }
+  } catch _ {
+    return false
+  }
+
+  true
+}
+
+// Returns none if the file is missing, or another run has saved something else in it.
+fn lock_if_it_has(path: Path, contents: [u8]) -> io.File? {
+  file = open_locked(path) catch io.Error { reason: :missing, .. } { return none }
+  if read_bytes(file) == contents { file } else { none }
 }
 
 // If `path` is a link, the link stays, and it's the file that the save made that goes.
 fn remove_locked(path: Path, file: io.File) {
   if not is_at(path, file) { fail io.error(path, :changed) }
   io.remove(file_details.resolve_link(path))
-}
-
-// Takes back the first flag, which reads as set even if its sync failed, and removes a file that
-// was missing. Returns whether that has certainly worked.
-fn Saved.undo(self, was_missing: Bool) -> Bool {
-  @clear_first_flag() catch _ {
-    if not was_missing { return false }
-  }
-
-  if was_missing {
-    remove_locked(@path, @file) catch _ { return false }
-  }
-
-  true
-}
-
-// A handle whose sync has failed takes no more writes, so this opens another.
-fn Saved.clear_first_flag(self) {
-  file = io.open_to_write(@path, create: false)
-  if not file.stat().is_same_file(@file.stat()) { fail io.error(@path, :changed) }
-  write_flag(file, storing.flag_offset(@size, 0), storing.to_do) catch e {
-    close_after_failure(file)
-    fail e
-  }
-}
-
-// After a failure, call this in place of dropping it.
-pub fn Saved.close(take self) { close_after_failure(take @file) }
-
-// If a file whose sync has failed is just dropped, the runtime prints advice for a programmer.
-fn close_after_failure(take file: io.File) {
-  file.close() catch _ {}
 }
 
 // Records that the first of the mails that are still waiting was accepted.
@@ -148,7 +143,25 @@ fn Saved.set_next_flag(edit self) {
   @steps_done += 1
 }
 
+// A handle whose sync has failed takes no more writes, so this opens another.
+fn Saved.clear_first_flag(self) {
+  file = io.open_to_write(@path, create: false)
+  if not file.stat().is_same_file(@file.stat()) { fail io.error(@path, :changed) }
+  write_flag(file, storing.flag_offset(@size, 0), storing.to_do) catch e {
+    close_after_failure(file)
+    fail e
+  }
+}
+
 fn write_flag(file: io.File, at: Int, flag: u8) {
   file.write_at(at, [flag])
   file.sync()
+}
+
+// After a failure, call this in place of dropping it.
+pub fn Saved.close(take self) { close_after_failure(take @file) }
+
+// If a file whose sync has failed is just dropped, the runtime prints advice for a programmer.
+fn close_after_failure(take file: io.File) {
+  file.close() catch _ {}
 }
