@@ -184,7 +184,7 @@ Proved of a replay with `--state`, for any state and options that it's given. Th
 state and this run's options, and that the points' new state is what's saved, is only tested.
 - Each point goes on from its own state, whether or not it has lines, and a new one starts clear. It
   gets exactly the notices that its timers and its new lines call for, and none is dated after the
-  present. Which lines are new is defined in src/machine/overlap.stet.
+  present. Which lines are new is defined in src/machine/bookmarks.stet.
 - The rules above on when an alarm, a higher alarm and a reset may come still hold, with the saved
   timers and standing alarm in place of the earlier lines. So a point's first notice is a reset only if
   an alarm was standing.

@@ -2,7 +2,7 @@
 part spec, due, lemmas, going_on
 
 import cfm { Change, Defect, Notice, PointState, Priority, Standing, Timer }
-import ./overlap
+import ./bookmarks
 
 // A run's settings as they apply to one point. A muted point raises no alarm. Its timers run as
 // usual, and an alarm that stands is still reset.
@@ -101,7 +101,7 @@ internal fn resume(
 
   // allow(slow-guard): at most five defects are raised.
   state = PointState {
-    bookmark: overlap.moved_past(state.bookmark, changes),
+    bookmark: bookmarks.moved_past(state.bookmark, changes),
     raised_since: generator.raised_since,
     last_cleared: generator.last_cleared,
     alarmed_priority: generator.alarmed_priority,

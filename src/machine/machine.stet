@@ -13,7 +13,7 @@ part ordering
 
 import cfm { Bookmark, Change, Entry, Notice, PointState, Priority, Timer }
 import ./generator { Rules }
-import ./overlap
+import ./bookmarks
 
 pub data Settings {
   alarm_time: Timer,
@@ -160,7 +160,7 @@ fn resume_point(
   claim is_resumed(point, result.notices, old state, state, changes, rules, end)
 
   in_order = changes.sorted_by(change => change.time)
-  new = overlap.new_changes(state.bookmark, in_order)
+  new = bookmarks.new_changes(state.bookmark, in_order)
   notices = generator.resume(point, edit state, new, rules, end)
   Resumed { notices, passed_over: changes.size - new.size }
 }
@@ -238,7 +238,7 @@ spec fn is_resumed(
   end: Moment,
 ) -> Bool {
   any changes: List<Change> {
-    new = overlap.not_passed_over(before.bookmark, changes)
+    new = bookmarks.not_passed_over(before.bookmark, changes)
     generator.is_in_order_up_to(changes, end)
       and keeps_ties(changes, lines, (a, b) => a.time < b.time)
       and generator.goes_on(notices, point, before, after, new, rules, end)

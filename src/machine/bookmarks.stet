@@ -1,5 +1,5 @@
-// Tells one point's new lines from those that earlier runs took, since logs may repeat, overlap or
-// grow.
+// Tells one point's new lines from those that earlier runs took, by the point's bookmark. Lines
+// that repeat among the logs of one run are left to copies.stet.
 import cfm { Bookmark, Change }
 
 // Returns the changes that aren't passed over, in their order.
