@@ -1,11 +1,12 @@
 // Reads the logs, and gathers all that the state machine is given.
 part of main
 
-fn read_log(log: cli.FileOrDash, edit entries: List<Entry>) {
+fn read_log(log: cli.FileOrDash, edit logs: copies.Logs) {
+  logs.start_log()
   var line_number = 0
   io.reader_or_stdin(log.path()).each_line(line => {
     line_number += 1
-    if parsing.parse_line(line) is some(entry) { entries.push(entry) }
+    if parsing.parse_line(line) is some(entry) { logs.add(entry) }
   }) catch e {
     fail match e {
       parsing.Problem(problem) =>
@@ -17,8 +18,8 @@ fn read_log(log: cli.FileOrDash, edit entries: List<Entry>) {
 
 // Warns of the lines that are dated after `now`, and returns whether there are any.
 fn warn_of_future_lines(entries: [Entry], now: Moment) -> Bool {
-  count = entries.count(entry => entry.change.time > now)
   first = entries.first_where(entry => entry.change.time > now) else return false
+  count = entries.count(entry => entry.change.time > now)
   print_message(
     "left out {count.with_noun("line", "lines")} dated after the present. "
       + "Check the clock of {first.point}, which wrote {first.change.time}"
@@ -38,13 +39,9 @@ data Input {
 data Replay { notices: List<Notice>, outcome: Outcome }
 
 fn read_input(options: Options) -> Input {
-  var entries = List<Entry>(), log_numbers = List<Size>()
-  for number, log in options.logs {
-    read_log(log, edit entries)
-    log_numbers.grow_to(entries.size, number)
-  }
-
-  copies.leave_out(edit entries, log_numbers)
+  var logs = copies.Logs()
+  for log in options.logs { read_log(log, edit logs) }
+  entries = logs.without_copies()
 
   settings = Settings {
     alarm_time: options.alarm_time,

@@ -3,7 +3,13 @@ part of main
 
 fn print_message(message: Str) { Log.line("cfm-mailer: {system.unquoted_line(message)}") }
 
-fn output_line(notice: Notice) -> Text { "{notice.time} {notice.summary()}" }
+fn output_line(notice: Notice) -> Text {
+  // With room for a usual line, the text doesn't have to grow as it's written.
+  var line = ""
+  line.reserve(96)
+  line.add("{notice.time} {notice.summary()}")
+  line
+}
 
 fn print_notices(notices: [Notice]) {
   for notice in notices { Console.print(output_line(notice)) }

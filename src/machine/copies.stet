@@ -4,36 +4,74 @@ pub module
 
 import cfm { Change, Entry }
 
-// Takes each log's lines for one point and one time together, and removes them if they're a copy.
-// The entries are those of one log after another, and `log_numbers` says which log each is from.
-pub fn leave_out(edit entries: List<Entry>, log_numbers: [Size]) {
-  require log_numbers.size == entries.size
+// The entries of a run's logs, one log after another. They're kept in one list, since joining a
+// list for each log would take longer and hold them twice.
+pub type Logs { entries: List<Entry> = [], starts: List<Size> = [] }
 
-  if log_numbers.first() == log_numbers.last() { return }
+pub fn Logs.new() -> Logs { Logs {} }
 
-  // The sort is stable, so each log's lines stay together and in order.
-  var places = List.filled_by(entries.size, at => at)
-  places.sort_by_int(at => entries[at].change.time.micros())
+pub fn Logs.start_log(edit self) { @starts.push(@entries.size) }
 
-  var is_copy = List.filled(entries.size, false)
-  for same_time in places.chunks_by(at => entries[at].change.time) {
-    if same_time.all(at => log_numbers[at] == log_numbers[same_time[0]]) { continue }
+// Adds an entry to the log that was started last.
+pub fn Logs.add(edit self, take entry: Entry) { @entries.push(entry) }
 
-    for _, same_point in same_time.group_by(at => entries[at].point[..]) {
-      by_log = same_point.chunks_by(at => log_numbers[at])
-      kept = originals(by_log.map(lines => lines.map(at => entries[at].change)))
-      for at in same_point { is_copy[at] = true }
-      for log in kept {
-        for at in by_log[log] { is_copy[at] = false }
+// Returns the entries that aren't copies, in the order given.
+pub fn Logs.without_copies(take self) -> List<Entry> {
+  has_several_logs = @starts.any(start => 0 < start < @entries.size)
+  if has_several_logs { keep_only(edit @entries, @find_originals()) }
+  take @entries
+}
+
+// An entry's time, the number of its log, and its place among all the entries.
+data Located { time: Moment, log: Size, place: Size }
+
+// Returns, for each entry, whether it's an original and not a copy. A log's lines for one point and
+// one time are judged together.
+fn Logs.find_originals(self) -> List<Bool> {
+  var is_original = List.filled(@entries.size, false)
+  for same_time in @lines_by_time().chunks_by(line => line.time) {
+    // Most times are in just one log, and there's no need to group those by point.
+    if same_time.all(line => line.log == same_time[0].log) {
+      for line in same_time { is_original[line.place] = true }
+      continue
+    }
+
+    for _, same_point in same_time.group_by(line => @entries[line.place].point[..]) {
+      by_log = same_point.chunks_by(line => line.log)
+      for original in originals(
+        by_log.map(lines => lines.map(line => @entries[line.place].change))
+      ) {
+        for line in by_log[original] { is_original[line.place] = true }
       }
     }
   }
 
-  var seen = 0
-  entries.retain(_ => {
-    seen += 1
-    not is_copy[seen - 1]
-  })
+  is_original
+}
+
+// The sort is stable, so each log's lines of one time stay together and in order.
+fn Logs.lines_by_time(self) -> List<Located> {
+  var lines = List<Located>()
+  lines.reserve(@entries.size)
+  for log, start in @starts {
+    for place in start..(@starts.get(log + 1) else @entries.size) {
+      lines.push(Located { time: @entries[place].change.time, log, place })
+    }
+  }
+
+  lines.sort_by_int(line => line.time.micros())
+  lines
+}
+
+fn keep_only(edit entries: List<Entry>, is_kept: [Bool]) {
+  var kept = 0
+  for place in 0..entries.size {
+    if not is_kept[place] { continue }
+    if kept < place { entries.swap(kept, place) }
+    kept += 1
+  }
+
+  entries.truncate(kept)
 }
 
 // Given each log's lines for one point and one time, returns the places of those that aren't a

@@ -3,7 +3,7 @@ import cfm { Action }
 // With so few points, times and defects, the logs often share lines.
 data Line { is_east: Bool, is_late: Bool, is_serious: Bool, action: Action }
 type Lines = List<Line> where it.size <= 8
-type Logs = List<Lines> where it.size <= 5
+type FewLogs = List<Lines> where it.size <= 5
 
 fn Line.entry(self) -> Entry {
   time = Moment.from_seconds(if @is_late { 1 } else { 0 })
@@ -14,15 +14,14 @@ fn Line.entry(self) -> Entry {
   }
 }
 
-fn joined(logs: [Lines]) -> List<Entry> {
-  var entries = List<Entry>(), log_numbers = List<Size>()
-  for number, log in logs {
-    entries.append(log.map(line => line.entry()))
-    log_numbers.grow_to(entries.size, number)
+fn joined(given: [Lines]) -> List<Entry> {
+  var logs = Logs()
+  for log in given {
+    logs.start_log()
+    for line in log { logs.add(line.entry()) }
   }
 
-  leave_out(edit entries, log_numbers)
-  entries
+  logs.without_copies()
 }
 
 // Tries every way of deleting lines from `whole`.
@@ -61,7 +60,7 @@ fn plainly_joined(logs: [Lines]) -> List<Entry> {
   entries
 }
 
-test "just the copies are left out, and the other lines keep their order" (logs: Logs) {
+test "just the copies are left out, and the other lines keep their order" (logs: FewLogs) {
   expect joined(logs) == plainly_joined(logs)
 }
 
