@@ -1,5 +1,5 @@
-// The fault notification state machine of one maintenance point.
-part spec, due, lemmas, going_on
+// The fault notification state machine of one maintenance point. spec.stet says what it promises.
+part spec, due, replay_lemmas, resume_lemmas
 
 import cfm { Change, Defect, Notice, PointState, Priority, Standing, Timer }
 import ./bookmarks
@@ -60,7 +60,7 @@ internal fn replay(point: Str, changes: [Change], rules: Rules, end: Moment) -> 
   start = changes.first()?.time else end
   var generator = Generator { point, rules, now: start }
   generator.run_through(changes, end)
-  proof splitting_changes_nothing(point, [], start, changes, rules, end)
+  proof first_run_is_one_replay(point, changes, rules, end)
   proof due_notices_are_in_order(point, changes, rules, end)
   proof due_notices_are_timely(point, changes, rules, end)
   generator.notices

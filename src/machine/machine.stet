@@ -7,6 +7,9 @@
 //
 //     replay -> replay_point -> generator.replay -> Generator.run_through
 //     resume -> resume_point -> generator.resume -> Generator.run_through
+//
+// The claims on `replay` and `resume` are all that the rest of the program is promised. They apply
+// spec.stet's promises to each point, and add how the points' notices are merged.
 pub module
 
 part ordering

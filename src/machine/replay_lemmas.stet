@@ -1,4 +1,4 @@
-// Facts about the due notices, for the state machine's proofs.
+// Why one replay keeps spec.stet's `keeps_the_rules`. This promises nothing more.
 part of generator
 
 // Skipping priorities that have no alarm changes nothing.
@@ -240,4 +240,13 @@ proof fn due_notices_are_timely(point: Str, changes: [Change], rules: Rules, end
     leaves_nothing_owed(point, changes.filter(change => change.time <= moment), rules, moment)
     timers_cover_stretch(changes, start, moment)
   }
+}
+
+// `Generator.run_through` is shared with `resume`, so its claim is in terms of `due_after`. With no
+// earlier lines and no alarm standing, that's the same as `due_notices`.
+proof fn first_run_is_one_replay(point: Str, changes: [Change], rules: Rules, end: Moment) {
+  claim due_after(0, point, [], changes, rules, end) == due_notices(point, changes, rules, end)
+
+  last = changes.last() else return
+  first_run_is_one_replay(point, changes[..changes.size - 1], rules, last.time)
 }

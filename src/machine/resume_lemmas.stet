@@ -1,103 +1,6 @@
-// What's claimed of a run that goes on from a point's saved state, and why it holds.
+// Why a run that goes on from a saved state keeps spec.stet's `goes_on`. This promises nothing
+// more.
 part of generator
-
-// All that's claimed of such a run, whose new lines are `changes`.
-internal spec fn goes_on(
-  notices: [Notice],
-  point: Str,
-  before: PointState,
-  after: PointState,
-  changes: [Change],
-  rules: Rules,
-  end: Moment,
-) -> Bool {
-  opaque
-
-  claim if result {
-    is_in_time_order(notices)
-      and every notice in notices { notice.point == point and notice.time <= end }
-  }
-
-  claim if result and rules.is_muted {
-    every notice in notices { notice.kind is :reset }
-  }
-
-  // These hold whatever the earlier runs were given, and whatever their settings.
-  known = lines_behind(before, 5)
-  notices == due_after(before.alarmed_priority, point, known, changes, rules, end)
-    and (every notice in notices {
-      notice.point == point and notice.time <= end and is_justified(notice, known + changes, rules)
-    })
-    and is_in_time_order(notices)
-    and escalates_and_resets(before.alarmed_priority, notices)
-    and after.alarmed_priority == standing_after(before.alarmed_priority, notices)
-    and has_timers_of(after, known + changes)
-    and after.bookmark.time == (changes.last()?.time else before.bookmark.time)
-    and every history: List<Change> {
-      every stopped: Moment {
-        extends_replay(notices, point, before, after, history, stopped, changes, rules, end)
-      }
-    }
-}
-
-// If the earlier runs came to one replay of `history` up to `stopped`, and that's before the new
-// lines and the new end, then with this run they come to one replay of all the lines.
-spec fn extends_replay(
-  notices: [Notice],
-  point: Str,
-  before: PointState,
-  after: PointState,
-  history: [Change],
-  stopped: Moment,
-  changes: [Change],
-  rules: Rules,
-  end: Moment,
-) -> Bool {
-  if is_left_by(before, point, history, rules, stopped) and stops_before(stopped, changes, end) {
-    due_notices(point, history, rules, stopped) + notices
-        == due_notices(point, history + changes, rules, end)
-      and is_left_by(after, point, history + changes, rules, end)
-  } else {
-    true
-  }
-}
-
-spec fn stops_before(stopped: Moment, changes: [Change], end: Moment) -> Bool {
-  stopped <= end and every change in changes { stopped <= change.time }
-}
-
-// Whether one replay of the changes leaves this state. A new point's is left by no changes.
-spec fn is_left_by(
-  state: PointState,
-  point: Str,
-  changes: [Change],
-  rules: Rules,
-  end: Moment,
-) -> Bool {
-  has_timers_of(state, changes)
-    and state.alarmed_priority == standing_after(0, due_notices(point, changes, rules, end))
-}
-
-spec fn has_timers_of(state: PointState, changes: [Change]) -> Bool {
-  state.last_cleared == cleared_at(changes)
-    and every defect: Defect { state.raised_since.get(defect) == raised_at(changes, defect) }
-}
-
-// A short log that stands in for the earlier runs' lines: one that leaves the state's last
-// clearing, and its timers for the priorities up to `priority`.
-spec fn lines_behind(state: PointState, priority: Int) -> [Change] {
-  decreases priority
-
-  defect = Defect.all.first_where(each => each.priority == priority) else {
-    time = state.last_cleared else return []
-    raised = Change { time, defect: :remote_defect, action: :raised }
-    return [raised, Change { ..raised, action: :cleared }]
-  }
-
-  lower = lines_behind(state, priority - 1)
-  time = state.raised_since.get(defect) else return lower
-  lower + [Change { time, defect, action: :raised }]
-}
 
 proof fn lines_behind_match(state: PointState, priority: Int) {
   require 0 <= priority <= 5
