@@ -2,11 +2,13 @@
 // share.
 pub module
 
+pub const highest_priority = 5
+
 // A higher number is more serious.
-pub type Priority = Int where 1 <= it <= 5
+pub type Priority = Int where 1 <= it <= highest_priority
 
 // The priority of a point's latest alarm, or 0 if there's been none since its last reset.
-pub type Standing = Int where 0 <= it <= 5
+pub type Standing = Int where 0 <= it <= highest_priority
 
 // An alarm time or a reset time.
 pub type Timer = Duration where it >= 0s

@@ -48,7 +48,7 @@ spec fn alarms_above(
   rules: Rules,
   end: Moment,
 ) -> [Notice] {
-  decreases 5 - standing
+  decreases highest_priority - standing
 
   defect = Defect.all.first_where(each => each.priority == standing + 1) else return []
   higher = alarms_above(standing + 1, point, changes, rules, end)

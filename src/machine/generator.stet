@@ -1,7 +1,7 @@
 // The fault notification state machine of one maintenance point. spec.stet says what it promises.
 part spec, due, replay_lemmas, resume_lemmas
 
-import cfm { Change, Defect, Notice, PointState, Priority, Standing, Timer }
+import cfm { Change, Defect, Notice, PointState, Priority, Standing, Timer, highest_priority }
 import ./bookmarks
 
 // A run's settings as they apply to one point. A muted point raises no alarm. Its timers run as
@@ -80,8 +80,8 @@ internal fn resume(
   claim goes_on(result, point, old state, state, changes, rules, end)
 
   spec before = state
-  spec known = lines_behind(state, 5)
-  proof lines_behind_match(state, 5)
+  spec known = lines_behind(state, highest_priority)
+  proof lines_behind_match(state, highest_priority)
 
   // It starts at the latest line, and not where the earlier run ended, so that a line in between
   // counts at its own time.
@@ -189,7 +189,7 @@ fn Generator.advance(edit self, now: Moment) {
     @alarmed_priority = defect.priority
   }
 
-  proof skips_quiet_priorities(@alarmed_priority, 5, @point, @applied, @rules, now)
+  proof skips_quiet_priorities(@alarmed_priority, highest_priority, @point, @applied, @rules, now)
   if @reset_due(now) is some(since) {
     time = since + @rules.reset_time
     @notices.push(Notice { point: @point, kind: :reset, time, since })

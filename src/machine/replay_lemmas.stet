@@ -10,7 +10,7 @@ proof fn skips_quiet_priorities(
   rules: Rules,
   end: Moment,
 ) {
-  require 0 <= low <= high <= 5
+  require 0 <= low <= high <= highest_priority
   require every defect: Defect {
     if low < defect.priority <= high { alarm_for(point, changes, defect, rules, end) is none }
   }
@@ -32,7 +32,7 @@ proof fn alarms_are_in_order(
   rules: Rules,
   end: Moment,
 ) {
-  require 0 <= standing <= 5
+  require 0 <= standing <= highest_priority
 
   spec alarms = alarms_above(standing, point, changes, rules, end)
   claim every alarm in alarms {
@@ -43,9 +43,9 @@ proof fn alarms_are_in_order(
 
   claim is_in_time_order(alarms)
 
-  decreases 5 - standing
+  decreases highest_priority - standing
 
-  if standing < 5 {
+  if standing < highest_priority {
     alarms_are_in_order(standing + 1, point, changes, rules, end)
   }
 }
@@ -58,7 +58,7 @@ proof fn last_alarm_is_highest(
   rules: Rules,
   end: Moment,
 ) {
-  require 0 <= standing <= 5
+  require 0 <= standing <= highest_priority
 
   spec alarms = alarms_above(standing, point, changes, rules, end)
   claim every defect: Defect {
@@ -67,9 +67,9 @@ proof fn last_alarm_is_highest(
     }
   }
 
-  decreases 5 - standing
+  decreases highest_priority - standing
 
-  if standing < 5 {
+  if standing < highest_priority {
     last_alarm_is_highest(standing + 1, point, changes, rules, end)
     alarms_are_in_order(standing + 1, point, changes, rules, end)
   }
@@ -140,12 +140,12 @@ proof fn alarms_by_moment(
   moment: Moment,
   end: Moment,
 ) {
-  require 0 <= standing <= 5 and moment <= end
+  require 0 <= standing <= highest_priority and moment <= end
   claim sent_by(alarms_above(standing, point, changes, rules, end), moment)
     == alarms_above(standing, point, changes, rules, moment)
-  decreases 5 - standing
+  decreases highest_priority - standing
 
-  if standing < 5 {
+  if standing < highest_priority {
     alarms_by_moment(standing + 1, point, changes, rules, moment, end)
   }
 }

@@ -3,7 +3,7 @@
 part of generator
 
 proof fn lines_behind_match(state: PointState, priority: Int) {
-  require 0 <= priority <= 5
+  require 0 <= priority <= highest_priority
 
   spec lines = lines_behind(state, priority)
   claim cleared_at(lines) == state.last_cleared
@@ -33,7 +33,7 @@ proof fn due_after_is_in_order(
   rules: Rules,
   end: Moment,
 ) {
-  require 0 <= standing <= 5 and is_in_order_up_to(changes, end)
+  require 0 <= standing <= highest_priority and is_in_order_up_to(changes, end)
 
   spec notices = due_after(standing, point, known, changes, rules, end)
   claim every notice in notices { notice.point == point and notice.time <= end }
@@ -66,7 +66,7 @@ proof fn settles_what_is_owed(
   rules: Rules,
   end: Moment,
 ) {
-  require 0 <= standing <= 5
+  require 0 <= standing <= highest_priority
 
   spec notices = newly_due(standing, point, changes, rules, end)
   claim every notice in notices { notice.point == point and notice.time <= end }
@@ -85,7 +85,7 @@ proof fn new_line_starts_later_timers(
   rules: Rules,
   end: Moment,
 ) {
-  require 0 <= standing <= 5 and owes_nothing(standing, changes, rules, line.time)
+  require 0 <= standing <= highest_priority and owes_nothing(standing, changes, rules, line.time)
   claim every notice in newly_due(standing, point, changes + [line], rules, end) {
     line.time <= notice.time
   }
@@ -101,15 +101,15 @@ proof fn alarms_split(
   stopped: Moment,
   end: Moment,
 ) {
-  require 0 <= standing <= 5 and stopped <= end
+  require 0 <= standing <= highest_priority and stopped <= end
 
   spec early = alarms_above(standing, point, changes, rules, stopped)
   claim early + alarms_above(standing_after(standing, early), point, changes, rules, end)
     == alarms_above(standing, point, changes, rules, end)
 
-  decreases 5 - standing
+  decreases highest_priority - standing
 
-  if standing < 5 {
+  if standing < highest_priority {
     alarms_split(standing + 1, point, changes, rules, stopped, end)
     alarms_are_in_order(standing + 1, point, changes, rules, stopped)
   }
@@ -152,12 +152,12 @@ proof fn alarms_go_by_timers(
   rules: Rules,
   end: Moment,
 ) {
-  require 0 <= standing <= 5 and have_same_timers(one, other)
+  require 0 <= standing <= highest_priority and have_same_timers(one, other)
   claim alarms_above(standing, point, one, rules, end)
     == alarms_above(standing, point, other, rules, end)
-  decreases 5 - standing
+  decreases highest_priority - standing
 
-  if standing < 5 {
+  if standing < highest_priority {
     alarms_go_by_timers(standing + 1, point, one, other, rules, end)
   }
 }
@@ -172,7 +172,7 @@ proof fn notices_go_by_timers(
   rules: Rules,
   end: Moment,
 ) {
-  require 0 <= standing <= 5 and have_same_timers(one, other)
+  require 0 <= standing <= highest_priority and have_same_timers(one, other)
   claim have_same_timers(one + changes, other + changes)
   claim due_after(standing, point, one, changes, rules, end)
     == due_after(standing, point, other, changes, rules, end)

@@ -53,7 +53,7 @@ internal spec fn goes_on(
   }
 
   // These hold whatever the earlier runs were given, and whatever their settings.
-  known = lines_behind(before, 5)
+  known = lines_behind(before, highest_priority)
   notices == due_after(before.alarmed_priority, point, known, changes, rules, end)
     and (every notice in notices {
       notice.point == point and notice.time <= end and is_justified(notice, known + changes, rules)
