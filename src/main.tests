@@ -1,43 +1,18 @@
 // These tests run the real main on a simulated machine.
-import cfm { Change, Defect }
 import tasks
 import time
 import unix
 import server/scenarios {
-  Checkpoint, CommandResult, PeerResponse, becomes_true, start_command, mail_relay_address,
-  move_clock, run_command, set_peer, write_file,
+  CommandResult, PeerResponse, becomes_true, run_command, set_peer, write_file,
 }
-
-const day_log = """
-  # A fault that gets worse and is then repaired, and a blip on another link.
-  2020-01-05T08:00:00Z east lost-checks raised
-  2020-01-05T08:00:01Z west mac-status raised
-  2020-01-05T08:00:02Z west mac-status cleared
-  2020-01-05T08:01:00Z east cross-connection raised
-  2020-01-05T08:05:00Z east cross-connection cleared
-  2020-01-05T08:05:04Z east lost-checks cleared
-  """
-
-const first_alarm = "2020-01-05T08:00:02.500Z ALARM east: lost-checks (priority 3)\n"
-const second_alarm = "2020-01-05T08:01:02.500Z ALARM east: cross-connection (priority 5)\n"
-const the_reset = "2020-01-05T08:05:14.000Z RESET east: all defects clear\n"
-
-fn with_tool(scene: fn()) {
-  settings: [Str] = ["SMTP={mail_relay_address("smtp")}"]
-  scenarios.run(main, autostart: false, settings: settings, files: [("day.log", day_log)], scene)
+import ./testing/harness {
+  Tenths, b_alarm, bodo_alarm, day_log, day_subjects, failed, first_alarm, mailed_subjects,
+  move_to_2027, oslo_12_alarm, oslo_12_reset, preview, printed, printed_subjects, repair_log,
+  second_alarm, send, start_sending, the_reset, unknown_point, with_overlapping_logs,
+  with_repair_log, with_tool,
 }
-
-// The simulated clock starts earlier, so a log from 2026 would be dated after the present.
-fn move_to_2027() { move_clock(Moment.from_seconds(1_800_000_000) - Clock.now()) }
-
-fn printed(lines: [Str]) -> CommandResult { CommandResult { stdout: lines.join("") } }
-
-fn failed(exit_code: Int, message: Str) -> CommandResult {
-  CommandResult { exit_code, stderr: "cfm-mailer: {message}\n" }
-}
-
-fn preview(arguments: Str, input: Str = "") -> CommandResult {
-  run_command("--dry-run {arguments}", input: input)
+import ./testing/faults {
+  Fault, Faults, Seconds, entries_for, has_alarm_before_each_reset, log_for,
 }
 
 test "replays a file or standard input" with scenarios {
@@ -165,26 +140,6 @@ test "a line that appears twice is replayed twice" with scenarios {
     raised = "2020-01-05T08:00:00Z east lost-checks raised\n"
     expect preview("-", input: raised + raised.replace("raised", "cleared") + raised)
       == printed([first_alarm])
-  })
-}
-
-const full_log = """
-  2026-01-05T07:00:00Z b lost-checks raised
-  2026-01-05T08:00:00Z a lost-checks raised
-  2026-01-05T08:00:00Z b lost-checks cleared
-  2026-01-05T08:00:00Z a lost-checks cleared
-  2026-01-05T08:00:00Z b lost-checks raised
-  """
-
-const b_alarm = "2026-01-05T07:00:02.500Z ALARM b: lost-checks (priority 3)\n"
-
-// part.log is an earlier copy of full.log, which ends between lines of one time.
-fn with_overlapping_logs(scene: fn()) {
-  with_tool(() => {
-    move_to_2027()
-    write_file("full.log", full_log)
-    write_file("part.log", full_log.lines()[..3].join("\n"))
-    scene()
   })
 }
 
@@ -381,21 +336,6 @@ test "a wrong command line is refused" with scenarios {
   })
 }
 
-fn send(arguments: Str) -> CommandResult {
-  run_command("--from cfm@example.net --to ops@example.net {arguments}")
-}
-
-// The subject of each mail that has reached the relay for the operations list.
-fn mailed_subjects() -> List<Text> {
-  Checkpoint {}.outgoing_calls("MAIL ops@example.net").map(call => call.header("subject"))
-}
-
-const day_subjects: List<Text> = [
-  "ALARM east: lost-checks (priority 3)",
-  "ALARM east: cross-connection (priority 5)",
-  "RESET east: all defects clear",
-]
-
 test "mails each alarm and reset to the list, and prints it" with scenarios {
   with_tool(() => {
     expect send("day.log") == printed([first_alarm, second_alarm, the_reset])
@@ -510,31 +450,11 @@ test "--skip leaves out the mails that were sent already" with scenarios {
   })
 }
 
-const repair_log = """
-  2026-01-05T08:00:00Z oslo-bergen/1 lost-checks raised
-  2026-01-05T08:01:00Z oslo-bergen/12 mac-status raised
-  2026-01-05T08:02:00Z oslo-bergen/1 cross-connection raised
-  2026-01-05T08:05:00Z oslo-bergen/12 mac-status cleared
-  2026-01-05T09:00:00Z bodo-narvik/3 remote-defect raised
-  """
-
-const oslo_12_alarm = "2026-01-05T08:01:02.500Z ALARM oslo-bergen/12: mac-status (priority 2)\n"
-const oslo_12_reset = "2026-01-05T08:05:10.000Z RESET oslo-bergen/12: all defects clear\n"
-const bodo_alarm = "2026-01-05T09:00:02.500Z ALARM bodo-narvik/3: remote-defect (priority 1)\n"
-
-fn with_repair_log(scene: fn()) {
-  with_tool(() => {
-    move_to_2027()
-    write_file("day.log", repair_log)
-    scene()
-  })
-}
-
 test "a muted point's alarms aren't printed or mailed" with scenarios {
   with_repair_log(() => {
     expected = printed([oslo_12_alarm, oslo_12_reset, bodo_alarm])
-    expect preview("--mute oslo-bergen/1 day.log") == expected
-    expect send("--mute oslo-bergen/1 day.log") == expected
+    expect preview("--mute oslo-bergen/1 repair.log") == expected
+    expect send("--mute oslo-bergen/1 repair.log") == expected
     expect mailed_subjects() == [
       "ALARM oslo-bergen/12: mac-status (priority 2)",
       "RESET oslo-bergen/12: all defects clear",
@@ -545,14 +465,12 @@ test "a muted point's alarms aren't printed or mailed" with scenarios {
 
 test "--skip doesn't count muted alarms, and a point may be muted twice" with scenarios {
   with_repair_log(() => {
-    arguments = "--mute bodo-narvik/3 --mute oslo-bergen/1 --mute bodo-narvik/3 day.log"
+    arguments = "--mute bodo-narvik/3 --mute oslo-bergen/1 --mute bodo-narvik/3 repair.log"
     expect preview("{arguments} --skip 1") == printed([oslo_12_reset])
     expect send("{arguments} --skip 1") == printed([oslo_12_reset])
     expect send("{arguments} --skip 3") == failed(2, "--skip is 3, but these logs give 2 mails")
   })
 }
-
-fn unknown_point(name: Str) -> Text { "cfm-mailer: --mute names an unknown point: {name}\n" }
 
 test "each muted name that isn't in the logs is reported once, and the run goes on" with scenarios {
   with_repair_log(() => {
@@ -563,31 +481,34 @@ test "each muted name that isn't in the logs is reported once, and the run goes 
       oslo_12_reset,
       bodo_alarm,
     ])
-    expect preview("--mute oslo-bergen day.log")
+    expect preview("--mute oslo-bergen repair.log")
       == CommandResult { ..everything, stderr: unknown_point("oslo-bergen") }
-    expect send("--mute tromsø/7 --mute=-x --mute tromsø/7 day.log")
+    expect send("--mute tromsø/7 --mute=-x --mute tromsø/7 repair.log")
       == CommandResult { ..everything, stderr: unknown_point("tromsø/7") + unknown_point("-x") }
   })
 }
 
 test "a muted name is known even if its lines are after the end" with scenarios {
   with_repair_log(() => {
-    expect preview("--mute bodo-narvik/3 --until 2026-01-05T08:00:01Z day.log") == printed([])
+    expect preview("--mute bodo-narvik/3 --until 2026-01-05T08:00:01Z repair.log") == printed([])
   })
 }
 
 test "a muted point's damaged line stops the run" with scenarios {
   with_repair_log(() => {
-    write_file("day.log", repair_log + "\n2026-01-05T10:00:00Z oslo-bergen/1 lost-cheks raised\n")
-    expect preview("--mute oslo-bergen/1 day.log")
-      == failed(1, "day.log:6: {parsing.Problem.unknown_defect.message()}")
+    write_file(
+      "repair.log",
+      repair_log + "\n2026-01-05T10:00:00Z oslo-bergen/1 lost-cheks raised\n",
+    )
+    expect preview("--mute oslo-bergen/1 repair.log")
+      == failed(1, "repair.log:6: {parsing.Problem.unknown_defect.message()}")
   })
 }
 
 test "a muted name that no point could have is refused" with scenarios {
   with_repair_log(() => {
     name = each("oslo bergen", "", " ", "oslo\t", "oslo\n", "\u{1b}[2J", "a\u{202e}b")
-    expect send("{each("--dry-run", "")} --mute oslo-bergen/1 --mute '{name}' day.log")
+    expect send("{each("--dry-run", "")} --mute oslo-bergen/1 --mute '{name}' repair.log")
       == failed(2, "--mute: has to be a point's name: one word that can be printed (see --help)")
     expect mailed_subjects() == []
   })
@@ -597,7 +518,7 @@ test "a run stops where the relay fails, and can go on from there" with scenario
   with_tool(() => {
     sent = each(0..3)
     set_peer("smtp", :slow(10s), optional: sent == 0)  // This lets us step in between two mails.
-    process = start_command("--from cfm@example.net --to ops@example.net day.log")
+    process = start_sending("day.log")
     expect becomes_true(1m, () => mailed_subjects().size == sent)
     fault: PeerResponse = each(:drop, :stall, :status(451), :status(554))
     set_peer("smtp", fault)
@@ -621,7 +542,7 @@ test "a run stops where the relay fails, and can go on from there" with scenario
 test "Ctrl-C during a mail is reported, with the way to go on" with scenarios {
   with_tool(() => {
     set_peer("smtp", :slow(10s))
-    process = start_command("--from cfm@example.net --to ops@example.net day.log")
+    process = start_sending("day.log")
     expect becomes_true(1m, () => mailed_subjects().size == 1)
     set_peer("smtp", :stall)
     expect becomes_true(1m, () => mailed_subjects().size == 2)
@@ -634,14 +555,11 @@ test "Ctrl-C during a mail is reported, with the way to go on" with scenarios {
   })
 }
 
-// Each mail takes ten seconds, so the signal may come during any of them.
-type Tenths = Int where 1 <= it <= 300
-
 test "whenever a run is asked to stop, its advice gets the rest mailed" (delay: Tenths)
     with scenarios {
   with_tool(() => {
     set_peer("smtp", :slow(10s))
-    process = start_command("--from cfm@example.net --to ops@example.net day.log")
+    process = start_sending("day.log")
     expect process.wait_for_exit(delay * 100ms) is none
     signal: unix.SignalKind = each(:int, :term, :hup)
     process.signal(signal)
@@ -662,7 +580,7 @@ test "whenever a run is asked to stop, its advice gets the rest mailed" (delay: 
 test "mailing goes on when nobody reads the output" with scenarios {
   with_tool(() => {
     set_peer("smtp", :slow(10s))
-    process = start_command("--from cfm@example.net --to ops@example.net day.log")
+    process = start_sending("day.log")
     process.close_output()
     exit_code = process.wait_for_exit(1h)
     expect mailed_subjects() == day_subjects
@@ -674,24 +592,13 @@ test "mailing goes on when nobody reads the output" with scenarios {
 test "a failed mail is reported even when nobody reads the output" with scenarios {
   with_tool(() => {
     set_peer("smtp", :slow(10s))
-    process = start_command("--from cfm@example.net --to ops@example.net day.log")
+    process = start_sending("day.log")
     process.close_output()
     expect becomes_true(1m, () => mailed_subjects().size == 2)
     set_peer("smtp", :status(451))
     expect process.wait_for_exit(1h) == 3
     expect process.stderr().ends_with("--skip 2\n")
   })
-}
-
-// A fault at one of two points. It's short enough, and near enough to others, to meet every timer.
-data Fault { is_east: Bool, defect: Defect, start: Seconds, length: Seconds }
-type Seconds = Int where 0 <= it <= 40
-
-fn entries_for(fault: Fault, origin: Moment) -> List<Entry> {
-  point = if fault.is_east { "east" } else { "west" }
-  raised = Change { time: origin + fault.start * 1s, defect: fault.defect, action: :raised }
-  cleared = Change { ..raised, time: raised.time + fault.length * 1s, action: :cleared }
-  [Entry { point, change: raised }, Entry { point, change: cleared }]
 }
 
 // The last mail that the outbox accepted about this point.
@@ -729,33 +636,6 @@ test "an alarm's mail always precedes the matching reset mail" (
   }
 }
 
-fn log_for(faults: [Fault], origin: Moment = Moment.epoch()) -> Text {
-  faults
-    .flat_map(fault => entries_for(fault, origin))
-    .map(entry => {
-      change = entry.change
-      "{change.time} {entry.point} {change.defect.label} {change.action.name}\n"
-    })
-    .join("")
-}
-
-// Whether the list heard of an alarm before each reset, and since the point's previous reset.
-fn has_alarm_before_each_reset(subjects: [Text]) -> Bool {
-  var in_alarm = Set<Text>()
-  for subject in subjects {
-    [kind, point, ..] = subject.words().list() else return false
-    if kind == "ALARM" {
-      in_alarm.add(point)
-    } else if not in_alarm.swap_remove(point) {
-      return false
-    }
-  }
-
-  true
-}
-
-type Faults = List<Fault> where 1 <= it.size <= 6
-
 // This one runs the whole command. The relay refuses one mail, and the engineer does as they're
 // told.
 test "the relay gets each alarm before its reset, across a failure and a second run" (
@@ -767,12 +647,12 @@ test "the relay gets each alarm before its reset, across a failure and a second 
   with_tool(() => {
     write_file("faults.log", log_for(faults))
     arguments = "faults.log --alarm-time {alarm_time / 4}s --reset-time {reset_time / 4}s"
-    due = preview(arguments).stdout.lines().map(line => "{line.cut(' ').1 else ""}")
+    due = printed_subjects(preview(arguments))
     if due.is_empty() { return }
 
     sent = failing_mail % due.size
     set_peer("smtp", :slow(10s), optional: sent == 0)
-    process = start_command("--from cfm@example.net --to ops@example.net {arguments}")
+    process = start_sending(arguments)
     expect becomes_true(1h, () => mailed_subjects().size == sent)
     set_peer("smtp", :status(451))
     expect process.wait_for_exit(1h) == 3

@@ -3,35 +3,15 @@ import tasks
 import unix
 import server/scenarios {
   CommandResult, PeerResponse, becomes_true, move_clock, read_file_bytes, remove_file, run_command,
-  set_peer, start_command, write_file,
+  set_peer, write_file,
 }
-
-fn send_on(arguments: Str) -> CommandResult { send("--state cfm.state {arguments}") }
-
-fn preview_on(arguments: Str) -> CommandResult { preview("--state cfm.state {arguments}") }
-
-fn mark(arguments: Str) -> CommandResult {
-  run_command("--state cfm.state --mark-sent {arguments}")
+import ./testing/harness {
+  Tenths, addresses, b_alarm, bodo_alarm, day_log, day_subjects, fail_after_first_alarm, failed,
+  first_alarm, mailed_subjects, mark, move_to_2027, oslo_12_alarm, oslo_12_reset, passed_over,
+  preview, preview_on, printed, printed_subjects, second_alarm, send, send_on, start_sending_on,
+  status, the_reset, unknown_point, with_overlapping_logs, with_repair_log, with_tool,
 }
-
-fn status() -> CommandResult { run_command("--state cfm.state --status") }
-
-fn start_sending(arguments: Str) -> scenarios.HostProcess {
-  start_command("--from cfm@example.net --to ops@example.net --state cfm.state {arguments}")
-}
-
-fn passed_over(count: Str, lines: [Str] = []) -> CommandResult {
-  stderr = "cfm-mailer: passed over {count} that earlier runs took or went past\n"
-  CommandResult { ..printed(lines), stderr }
-}
-
-// Mails the first alarm, and leaves the second alarm and the reset waiting.
-fn fail_after_first_alarm() {
-  expect send_on("day.log --until 2020-01-05T08:00:30Z") == printed([first_alarm])
-  set_peer("smtp", :down)
-  expect send_on("day.log").exit_code == 3
-  set_peer("smtp", :ok)
-}
+import ./testing/faults { Attempt, Attempts, Faults, Seconds, has_alarm_before_each_reset, log_for }
 
 test "a fault that's alarmed in one run is reset in the next, and not mailed again" with scenarios {
   with_tool(() => {
@@ -67,7 +47,7 @@ test "the mails that weren't accepted go first in the next run, whichever logs i
   with_tool(() => {
     sent = each(0..3)
     set_peer("smtp", :slow(10s), optional: sent == 0)
-    process = start_sending("day.log")
+    process = start_sending_on("day.log")
     expect becomes_true(1m, () => mailed_subjects().size == sent)
     fault: PeerResponse = each(:drop, :stall, :status(451), :status(554))
     set_peer("smtp", fault)
@@ -137,7 +117,7 @@ test "a bad log or option sends no waiting mail, and leaves the file as it was" 
 }
 
 fn send_through(relay: Str, arguments: Str) -> CommandResult {
-  run_command("SMTP={relay} --from cfm@example.net --to ops@example.net {arguments}")
+  run_command("SMTP={relay} {addresses} {arguments}")
 }
 
 test "SMTP=log is refused with a state file, and the real run still mails" with scenarios {
@@ -245,7 +225,7 @@ test "whichever calls the disk fails, a refused run leaves the state or says tha
 test "mailing stops at a mail that can't be recorded" with scenarios {
   with_tool(() => {
     set_peer("smtp", :slow(10s))
-    process = start_sending("day.log")
+    process = start_sending_on("day.log")
     expect process.wait_for_exit(15s) is none
     remove_file("cfm.state")
     expect process.wait_for_exit(1h) == 2
@@ -258,7 +238,7 @@ test "mailing stops at a mail that can't be recorded" with scenarios {
 test "mailing with a state file goes on when nobody reads the output" with scenarios {
   with_tool(() => {
     set_peer("smtp", :slow(10s))
-    process = start_sending("day.log")
+    process = start_sending_on("day.log")
     process.close_output()
     expect process.wait_for_exit(1h) == 4
     expect send_on("day.log") == passed_over("6 lines")
@@ -300,7 +280,7 @@ test "the alarms that were marked as sent get their reset by mail" with scenario
 
 test "a muted point's alarms aren't marked as sent, or shown by --status" with scenarios {
   with_repair_log(() => {
-    expect mark("--mute oslo-bergen/1 day.log")
+    expect mark("--mute oslo-bergen/1 repair.log")
       == printed([oslo_12_alarm, oslo_12_reset, bodo_alarm])
     expect status() == printed([bodo_alarm])
     expect run_command("--state cfm.state --status --mute bodo-narvik/3")
@@ -443,7 +423,7 @@ test "three days are replayed apart, with no relay or addresses" with scenarios 
 test "while a run is mailing, others can read its file but not mail or mark" with scenarios {
   with_tool(() => {
     set_peer("smtp", :slow(10s))
-    process = start_sending("day.log")
+    process = start_sending_on("day.log")
     expect process.wait_for_exit(15s) is none
     before = read_file_bytes("cfm.state")
 
@@ -508,7 +488,7 @@ test "whenever a run is stopped, only the mail that was in doubt goes twice" (de
     with scenarios {
   with_tool(() => {
     set_peer("smtp", :slow(10s))
-    process = start_sending("day.log")
+    process = start_sending_on("day.log")
     expect process.wait_for_exit(delay * 100ms) is none
     signal: unix.SignalKind = each(:int, :term, :hup, :kill)
     process.signal(signal)
@@ -524,10 +504,6 @@ test "whenever a run is stopped, only the mail that was in doubt goes twice" (de
     expect mailed_subjects() == arrived + day_subjects[sent..]
   })
 }
-
-// Each run is given the whole log, and ends that many seconds into it. Its relay may be down.
-data Attempt { end: Seconds, is_relay_down: Bool }
-type Attempts = List<Attempt> where it.size <= 4
 
 test "across runs that fail or repeat, each point gets one replay's mails, alarms first" (
   faults: Faults,
@@ -548,8 +524,7 @@ test "across runs that fail or repeat, each point gets one replay's mails, alarm
     set_peer("smtp", :ok, optional: true)
     expect send_on(arguments).exit_code == 0
     expect has_alarm_before_each_reset(mailed_subjects())
-    expect mailed_subjects()
-      == preview(arguments).stdout.lines().map(line => "{line.cut(' ').1 else ""}")
+    expect mailed_subjects() == printed_subjects(preview(arguments))
   })
 }
 
@@ -600,8 +575,8 @@ test "a log with copies of any stretches of it gives the same mail as that log a
 data MutedAttempt { attempt: Attempt, mutes_east: Bool }
 type MutedAttempts = List<MutedAttempt> where it.size <= 4
 
-fn lines_about(text: Str, result: CommandResult) -> List<Text> {
-  result.stdout.lines().filter(line => line.contains(text)).map(line => "{line.cut(' ').1 else ""}")
+fn subjects_about(text: Str, result: CommandResult) -> List<Text> {
+  printed_subjects(result).filter(subject => subject.contains(text))
 }
 
 // Every fault clears in the end, so no alarm may be left standing.
@@ -616,12 +591,12 @@ test "whichever runs mute a point, its alarms and resets pair up, and the other'
     timers = "--alarm-time {alarm_time / 4}s --reset-time {reset_time / 4}s"
     for MutedAttempt { attempt, mutes_east } in attempts {
       // No timer runs out by a time before the log, so this prints just the waiting mails.
-      waiting = lines_about("ALARM east", preview_on("- --until {Moment.epoch() - 1s}"))
+      waiting = subjects_about("ALARM east", preview_on("- --until {Moment.epoch() - 1s}"))
       set_peer("smtp", if attempt.is_relay_down { :down } else { :ok }, optional: true)
       mute = if mutes_east { "--mute east" } else { "" }
       result = send_on("faults.log {timers} {mute} --until {Moment.epoch() + attempt.end * 2s}")
       if mutes_east and not attempt.is_relay_down {
-        expect result.exit_code == 0 and lines_about("ALARM east", result) == waiting
+        expect result.exit_code == 0 and subjects_about("ALARM east", result) == waiting
       }
     }
 
@@ -630,7 +605,7 @@ test "whichever runs mute a point, its alarms and resets pair up, and the other'
     expect has_alarm_before_each_reset(mailed_subjects())
     expect status() == printed([])
     expect mailed_subjects().filter(subject => subject.contains(" west: "))
-      == lines_about(" west: ", preview("faults.log {timers}"))
+      == subjects_about(" west: ", preview("faults.log {timers}"))
   })
 }
 
@@ -669,9 +644,9 @@ test "whatever runs there are, each mail is accepted by a relay, marked, or stil
       until = Moment.from_seconds(1_578_211_200) + run.end * 10s
       result = send_through(setting, "--state cfm.state --until {until} {run.kind.options}")
       gone.extend(mailed_subjects()[mailed_before..])
-      if run.kind is :marking and result.exit_code == 0 { gone.append(lines_about("", result)) }
+      if run.kind is :marking and result.exit_code == 0 { gone.append(printed_subjects(result)) }
 
-      expect gone + lines_about("", preview_on("day.log")) == day_subjects
+      expect gone + printed_subjects(preview_on("day.log")) == day_subjects
     }
   })
 }
