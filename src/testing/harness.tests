@@ -2,7 +2,6 @@
 // and what it's expected to print.
 import server/scenarios {
   Checkpoint, CommandResult, mail_relay_address, move_clock, run_command, set_peer, start_command,
-  write_file,
 }
 import ../main
 
@@ -40,46 +39,6 @@ pub fn with_tool(scene: fn()) {
 
 // The simulated clock starts earlier, so a log from 2026 would be dated after the present.
 pub fn move_to_2027() { move_clock(Moment.from_seconds(1_800_000_000) - Clock.now()) }
-
-pub const full_log = """
-  2026-01-05T07:00:00Z b lost-checks raised
-  2026-01-05T08:00:00Z a lost-checks raised
-  2026-01-05T08:00:00Z b lost-checks cleared
-  2026-01-05T08:00:00Z a lost-checks cleared
-  2026-01-05T08:00:00Z b lost-checks raised
-  """
-
-pub const b_alarm = "2026-01-05T07:00:02.500Z ALARM b: lost-checks (priority 3)\n"
-
-// part.log is an earlier copy of full.log, which ends between lines of one time.
-pub fn with_overlapping_logs(scene: fn()) {
-  with_tool(() => {
-    move_to_2027()
-    write_file("full.log", full_log)
-    write_file("part.log", full_log.lines()[..3].join("\n"))
-    scene()
-  })
-}
-
-pub const repair_log = """
-  2026-01-05T08:00:00Z oslo-bergen/1 lost-checks raised
-  2026-01-05T08:01:00Z oslo-bergen/12 mac-status raised
-  2026-01-05T08:02:00Z oslo-bergen/1 cross-connection raised
-  2026-01-05T08:05:00Z oslo-bergen/12 mac-status cleared
-  2026-01-05T09:00:00Z bodo-narvik/3 remote-defect raised
-  """
-
-pub const oslo_12_alarm = "2026-01-05T08:01:02.500Z ALARM oslo-bergen/12: mac-status (priority 2)\n"
-pub const oslo_12_reset = "2026-01-05T08:05:10.000Z RESET oslo-bergen/12: all defects clear\n"
-pub const bodo_alarm = "2026-01-05T09:00:02.500Z ALARM bodo-narvik/3: remote-defect (priority 1)\n"
-
-pub fn with_repair_log(scene: fn()) {
-  with_tool(() => {
-    move_to_2027()
-    write_file("repair.log", repair_log)
-    scene()
-  })
-}
 
 pub const addresses = "--from cfm@example.net --to ops@example.net"
 
@@ -126,8 +85,6 @@ pub fn passed_over(count: Str, lines: [Str] = []) -> CommandResult {
   stderr = "cfm-mailer: passed over {count} that earlier runs took or went past\n"
   CommandResult { ..printed(lines), stderr }
 }
-
-pub fn unknown_point(name: Str) -> Text { "cfm-mailer: --mute names an unknown point: {name}\n" }
 
 // The subject of each mail that has reached the relay for the operations list.
 pub fn mailed_subjects() -> List<Text> {
