@@ -1,10 +1,5 @@
 import cfm { Action, Defect }
-
-fn raise(second: u16, defect: Defect = :lost_checks) -> Change {
-  Change { time: Moment.from_seconds(second), defect, action: :raised }
-}
-
-fn clear(second: u16) -> Change { Change { ..raise(second), action: :cleared } }
+import ./helpers { clear, raise }
 
 fn after(taken: [Change]) -> Bookmark { moved_past(Bookmark { time: Moment.epoch() }, taken) }
 

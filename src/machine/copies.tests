@@ -64,12 +64,12 @@ test "just the copies are left out, and the other lines keep their order" (logs:
   expect joined(logs) == plainly_joined(logs)
 }
 
-const raise = Line { is_east: true, is_late: false, is_serious: true, action: :raised }
-const clear = Line { ..raise, action: :cleared }
+const raised = Line { is_east: true, is_late: false, is_serious: true, action: :raised }
+const cleared = Line { ..raised, action: :cleared }
 
 test "any three logs of up to three lines of one time are joined by the rule" {
   var logs: List<Lines> = [[]]
-  for at in 0..7 { logs.append([logs[at] + [raise], logs[at] + [clear]]) }
+  for at in 0..7 { logs.append([logs[at] + [raised], logs[at] + [cleared]]) }
   for first in logs {
     for second in logs {
       for third in logs {
@@ -80,14 +80,14 @@ test "any three logs of up to three lines of one time are joined by the rule" {
 }
 
 test "of identical lines, the first log's count" {
-  expect joined([[raise], [clear], [raise]]) == [raise.entry(), clear.entry()]
+  expect joined([[raised], [cleared], [raised]]) == [raised.entry(), cleared.entry()]
 }
 
 test "the same lines in another order aren't a copy" {
-  expect joined([[raise, clear], [clear, raise]]).size == 4
+  expect joined([[raised, cleared], [cleared, raised]]).size == 4
 }
 
 test "lines that only two other logs have between them aren't a copy" {
-  minor = Line { ..raise, is_serious: false }
-  expect joined([[raise, minor], [clear, minor], [raise, clear]]).size == 6
+  minor = Line { ..raised, is_serious: false }
+  expect joined([[raised, minor], [cleared, minor], [raised, cleared]]).size == 6
 }

@@ -1,4 +1,5 @@
 import cfm { Action, Defect, NoticeKind, Priority }
+import ./helpers { clear, outcome, raise }
 
 // Few points and seconds, so that lines often share them.
 type Point = a | b
@@ -50,7 +51,8 @@ fn Model.rewind(edit self, seconds: Int) {
   @seconds_clear -= seconds
 }
 
-// The lines that aren't passed over, in the ticket's words.
+// Passes over the lines that are dated before the latest one taken. At that very time, each line
+// that was taken cancels the first that's like it.
 fn Model.new_lines(self, lines: [Line]) -> List<Line> {
   latest = @taken.map(line => line.second).max() else return copy lines
   var new = lines.filter(line => line.second >= latest)
@@ -194,59 +196,56 @@ fn Runs.next(
   resume(edit @states, lines.map(entry), limits.settings(muted), Moment.from_seconds(end))
 }
 
-// Describes each notice by its second and its kind, as in "3 lost-checks, 15 reset".
-fn Resumed.outcome(self) -> Text {
-  @notices
-    .map(notice => match notice.kind {
-      :alarm(defect) => "{notice.time.seconds()} {defect.label}"
-      :reset => "{notice.time.seconds()} reset"
-    })
-    .join(", ")
+// A run whose lines are all at point a.
+fn Runs.at_a(
+  edit self,
+  changes: [Change],
+  end: LastSecond,
+  limits: Limits = usual,
+  muted: [Point] = [],
+) -> Resumed {
+  entries = changes.map(change => Entry { point: "a", change })
+  resume(edit @states, entries, limits.settings(muted), Moment.from_seconds(end))
 }
-
-fn raise(second: Second, defect: Defect = :lost_checks) -> Line {
-  Line { second, point: :a, defect, action: :raised }
-}
-
-fn clear(second: Second) -> Line { Line { ..raise(second), action: :cleared } }
 
 test "timers run on in a run that has no lines, and a line after the end is left for later" {
   var runs = Runs {}
-  expect runs.next([raise(0), clear(10)], end: 2) == Resumed { notices: [], passed_over: 0 }
-  expect runs.next([], end: 5).outcome() == "3 lost-checks"
-  expect runs.next([raise(0), clear(10)], end: 12) == Resumed { notices: [], passed_over: 1 }
-  expect runs.next([], end: 30).outcome() == "15 reset"
+  expect runs.at_a([raise(0), clear(10)], end: 2) == Resumed { notices: [], passed_over: 0 }
+  expect outcome(runs.at_a([], end: 5).notices) == "3 lost-checks"
+  expect runs.at_a([raise(0), clear(10)], end: 12) == Resumed { notices: [], passed_over: 1 }
+  expect outcome(runs.at_a([], end: 30).notices) == "15 reset"
 }
 
 test "a line that's dated before a notice counts at its own time, and the notice stands" {
   var runs = Runs {}
   slow = Limits { alarm: 5, reset: 1, lowest: 1 }
-  expect runs.next([raise(0)], 30, slow).outcome() == "5 lost-checks"
-  expect runs.next([clear(1)], 30, slow).outcome() == "2 reset"
-  expect runs.next([raise(1, :mac_status)], 30, slow).outcome() == "6 mac-status"
+  expect outcome(runs.at_a([raise(0)], 30, slow).notices) == "5 lost-checks"
+  expect outcome(runs.at_a([clear(1)], 30, slow).notices) == "2 reset"
+  expect outcome(runs.at_a([raise(1, :mac_status)], 30, slow).notices) == "6 mac-status"
 }
 
 test "each run applies its own settings to the timers that are running" {
   var runs = Runs {}
   lines = [raise(0), raise(20, :remote_defect)]
-  expect runs.next(lines, 30, Limits { ..usual, lowest: 4 }).outcome() == ""
+  expect outcome(runs.at_a(lines, 30, Limits { ..usual, lowest: 4 }).notices) == ""
 
   // These end before the latest line, and no timer runs past their end.
-  expect runs.next([], 4, Limits { ..usual, alarm: 5 }).outcome() == ""
-  expect runs.next([], 4, Limits { ..usual, alarm: 4 }).outcome() == "4 lost-checks"
+  expect outcome(runs.at_a([], 4, Limits { ..usual, alarm: 5 }).notices) == ""
+  expect outcome(runs.at_a([], 4, Limits { ..usual, alarm: 4 }).notices) == "4 lost-checks"
 }
 
 test "an alarm from before the muting gets its reset, and the muted alarms get none" {
   var runs = Runs {}
-  expect runs.next([raise(0)], 4).outcome() == "3 lost-checks"
-  expect runs.next([clear(5), raise(12), clear(20)], 22, muted: [:a]).outcome() == "10 reset"
-  expect runs.next([], 34).outcome() == ""
+  expect outcome(runs.at_a([raise(0)], 4).notices) == "3 lost-checks"
+  expect outcome(runs.at_a([clear(5), raise(12), clear(20)], 22, muted: [:a]).notices) == "10 reset"
+  expect outcome(runs.at_a([], 34).notices) == ""
 }
 
 test "a defect that outlasts the muting alarms, though a higher one was muted" {
   var runs = Runs {}
-  expect runs.next([raise(0), raise(5, :mac_status), clear(9)], 20, muted: [:a]).outcome() == ""
-  expect runs.next([], 20).outcome() == "8 mac-status"
+  expect outcome(runs.at_a([raise(0), raise(5, :mac_status), clear(9)], 20, muted: [:a]).notices)
+    == ""
+  expect outcome(runs.at_a([], 20).notices) == "8 mac-status"
 }
 
 // A run is given the lines up to the second `last`, and with `repeats` the earlier runs' lines too.
