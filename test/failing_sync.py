@@ -2,11 +2,12 @@
 """Fails each sync of the built program, $PROGRAM, with strace standing in for a full disk."""
 import itertools
 import os
-import shutil
 import subprocess
 import tempfile
 
-if not shutil.which("strace") or subprocess.run(["strace", "-o", "/dev/null", "true"]).returncode != 0:
+import strace
+
+if not strace.can_run():
     with open(os.environ["SKIP_FILE"], "w") as reason:
         reason.write("strace can't run here")
     raise SystemExit
@@ -17,9 +18,9 @@ MARK = ["--mark-sent", "-"]
 
 def run(folder, options, point="a", failing_syncs=None):
     """Runs it on one fault at `point`. The relay is down."""
-    strace = ["strace", "-f", "-o", "/dev/null", "-e", f"inject=fsync:error=ENOSPC:when={failing_syncs}"]
+    under = strace.failing_syncs(failing_syncs) if failing_syncs else []
     return subprocess.run(
-        [*(strace if failing_syncs else []), os.environ["PROGRAM"], "--state", "cfm.state", *options],
+        [*under, os.environ["PROGRAM"], "--state", "cfm.state", *options],
         input=f"2020-01-05T08:00:00Z {point} lost-checks raised\n", env={**os.environ, "SMTP": "127.0.0.1:1"},
         cwd=folder, capture_output=True, text=True, timeout=60,
     )

@@ -1,5 +1,6 @@
 #!/usr/bin/env python3
-"""Replays a million lines from a thousand points, with each point's lines in one run, newest first."""
+"""Runs the built program, $PROGRAM, on a million lines: alone, with copies of them, with a thousand
+muted names, and across runs with a state file."""
 import os
 import subprocess
 
@@ -10,6 +11,7 @@ def time(second):
     return f"2020-01-05T{second // 3600:02}:{second // 60 % 60:02}:{second % 60:02}.000Z"
 
 
+# A million lines from a thousand points, with each point's lines together, newest first.
 with open("large.log", "w") as log:
     for point in range(POINTS):
         for fault in reversed(range(FAULTS)):

@@ -4,11 +4,12 @@ import base64
 import email
 import email.policy
 import os
-import shutil
 import socketserver
 import ssl
 import subprocess
 import threading
+
+import strace
 
 LOG = """\
 2020-01-05T08:00:00Z tromsø/7 lost-checks raised
@@ -122,10 +123,9 @@ assert result.returncode == 3 and relay.mails == [] and "535" in result.stderr
 
 # A sync that fails after a mail has gone is reported in one message. failing_sync.py has the others.
 # strace counts each thread's syncs apart, so there have to be enough mails for one to reach its fourth.
-if shutil.which("strace") and subprocess.run(["strace", "-o", "/dev/null", "true"]).returncode == 0:
-    strace = ["strace", "-f", "-o", "/dev/null", "-e", "inject=fsync:error=ENOSPC:when=4"]
+if strace.can_run():
     faults = "".join(LOG.replace("/7", f"/{point}") for point in range(100))
-    result, relay = run("--no-tls", "--state", "full.state", log=faults, under=strace)
+    result, relay = run("--no-tls", "--state", "full.state", log=faults, under=strace.failing_syncs(4))
     assert result.returncode == 2 and result.stderr.count("\n") == 1
     assert result.stderr.startswith(f"cfm-mailer: mail {len(relay.mails)} of 200 was sent, but couldn't be")
 
