@@ -38,9 +38,8 @@ fn Logs.find_originals(self) -> List<Bool> {
 
     for _, same_point in same_time.group_by(line => @entries[line.place].point[..]) {
       by_log = same_point.chunks_by(line => line.log)
-      for original in originals(
-        by_log.map(lines => lines.map(line => @entries[line.place].change))
-      ) {
+      changes = by_log.map(lines => lines.map(line => @entries[line.place].change))
+      for original in originals(changes) {
         for line in by_log[original] { is_original[line.place] = true }
       }
     }
